@@ -1,0 +1,18 @@
+# Notes
+
+## Open questions
+- What should happen when more nodes crash than the declared limit? The spec promises nothing then.
+  The run is played anyway, and ends with a warning, since seeing the promise break is a good lesson.
+- May the limit equal the number of nodes? It's refused, since there might be nobody left to decide.
+
+## Rules that must always hold
+While no more nodes have crashed than the limit:
+1. All survivors decide, and they decide the same value.
+2. They decide in exactly the same round, and nobody decides before it.
+3. That round is the limit plus one, less the most that discovered crashes ever outran the rounds.
+
+However many crash:
+
+4. Nobody decides later than the limit plus one.
+5. A decided value is one that some node started with.
+6. A node reasons only from the messages that reached it, and never takes a live node for crashed.
