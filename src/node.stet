@@ -1,0 +1,76 @@
+// The rules that each node follows. This module knows nothing of the crash schedule: all that a
+// node learns comes through the inbox that's passed to `after_round`.
+
+// A node's position in the cluster.
+pub type NodeId = Int
+
+// What a node sends to everyone, itself included, in each round.
+pub data Message { value: Int, crashed: Set<NodeId> }
+
+pub data Decision { value: Int, round: Int }
+
+pub type Node {
+  pub readonly limit: Int,
+  pub readonly round: Int = 0,  // The number of rounds that it has completed.
+  pub readonly value: Int,  // The lowest starting value that it has heard of.
+  pub readonly crashed: Set<NodeId> = Set(),  // The crashes that it knows of now.
+  pub readonly told: Set<NodeId> = Set(),  // The crashes that its senders knew of a round ago.
+  pub readonly waste: Int = 0,  // The most that it knows discovered crashes to have outrun rounds.
+  pub readonly decision: Decision? = none,
+}
+
+pub fn Node.new(value: Int, limit: Int) -> Node { Node { limit, value } }
+
+pub fn Node.message(self) -> Message { Message { value: @value, crashed: @crashed } }
+
+// The round in which the node will decide, unless it learns of more waste first.
+pub fn Node.deadline(self) -> Int { @limit + 1 - @waste }
+
+// Returns the node as it is one round later. The inbox has a slot for each node of the cluster,
+// which is empty if nothing came from that node.
+pub fn Node.after_round(self, inbox: [Message?]) -> Node uses nothing {
+  round = @round + 1
+  var next = Node {
+    ..self,
+    round,
+    value: lowest_value(@value, inbox),
+    // A node that somebody missed earlier is silent to everyone now, so this includes `told`.
+    crashed: silent_senders(inbox),
+    told: reported_crashes(inbox),
+  }
+
+  // Reported crashes were discovered a round ago, so they're set against one round fewer.
+  next.waste = max(@waste, max(next.crashed.size - round, next.told.size - (round - 1)))
+  if @decision is none and round >= next.deadline() {
+    next.decision = Decision { value: next.value, round }
+  }
+
+  next
+}
+
+fn lowest_value(own: Int, inbox: [Message?]) -> Int {
+  var lowest = own
+  for slot in inbox {
+    if slot is some(message) { lowest = min(lowest, message.value) }
+  }
+
+  lowest
+}
+
+fn silent_senders(inbox: [Message?]) -> Set<NodeId> {
+  var silent = Set<NodeId>()
+  for sender, slot in inbox {
+    if slot is none { silent.add(sender) }
+  }
+
+  silent
+}
+
+fn reported_crashes(inbox: [Message?]) -> Set<NodeId> {
+  var reported = Set<NodeId>()
+  for slot in inbox {
+    if slot is some(message) { reported.add_all(message.crashed) }
+  }
+
+  reported
+}
