@@ -1,0 +1,106 @@
+// Reads a schedule from its text. README.md describes the format.
+import ./node { NodeId }
+import ./schedule { Crash, Member, Round, Schedule }
+
+pub type Mistake = no_nodes | no_limit | on_line(Int, Text)
+
+Mistake is Shown {
+  fn text(self) -> Text {
+    match self {
+      :no_nodes => "there are no nodes: add a line such as 'Ada starts with 7'"
+      :no_limit => "there is no crash limit: add a line such as 'limit 2'"
+      :on_line(line, reason) => "line {line}: {reason}"
+    }
+  }
+}
+
+// What the lines have said so far. They may come in any order, so the limit and the crashes are
+// checked only when all the nodes are known.
+type Draft {
+  limit: LimitLine? = none,
+  members: List<Member> = [],
+  ids: Map<Text, NodeId> = Map(),
+  crashes: List<CrashLine> = [],
+}
+
+type LimitLine { line: Int, count: Int }
+type CrashLine { line: Int, name: Text, round: Round, listeners: List<Text> }
+
+pub fn parse(text: Str) -> Schedule {
+  var draft = Draft {}
+  for index, line in text.trim_prefix("\u{feff}").lines() {
+    (statement, _) = line.cut('#')
+    spaced = statement.replace(",", " ")
+    draft.add_line(index + 1, spaced.words().list())
+  }
+
+  draft.finish()
+}
+
+fn Draft.add_line(edit self, line: Int, words: [Str]) {
+  match words {
+    [] => {}
+    ["limit", count] => {
+      if @limit is not none { fail Mistake.on_line(line, "the limit is given twice") }
+      @limit = LimitLine { line, count: number(line, count) }
+    }
+    [name, "starts", "with", value] => {
+      if not is_name(name) {
+        fail Mistake.on_line(line, "a node can't be called '{name}'")
+      }
+
+      if @ids.has(name) { fail Mistake.on_line(line, "{name} starts twice") }
+      @ids[name] = @members.size
+      @members.push(Member { name, value: number(line, value) })
+    }
+    [name, "crashes", "in", "round", digits, "reaching", _, ..] => {
+      round = Round.of(number(line, digits)) else fail Mistake.on_line(line, "rounds start at 1")
+      var listeners: List<Text> = words[6..].map(word => "{word}")
+      if words[6..] is ["nobody"] { listeners.clear() }
+      @crashes.push(CrashLine { line, name, round, listeners })
+    }
+    else => fail Mistake.on_line(line, "expected a line such as {example_like(words)}")
+  }
+}
+
+fn example_like(words: [Str]) -> Text {
+  match words {
+    [_, "crashes", ..] => "'Bob crashes in round 1 reaching Ada, Cy' or '... reaching nobody'"
+    ["limit", ..] => "'limit 2'"
+    else => "'Ada starts with 7'"
+  }
+}
+
+fn is_name(word: Str) -> Bool {
+  word != "nobody" and word != "-" and not word.chars.any(c => c.is_unsafe_to_print())
+}
+
+fn number(line: Int, word: Str) -> Int {
+  word.to_int() else fail Mistake.on_line(line, "'{word}' isn't a whole number that fits 64 bits")
+}
+
+fn Draft.finish(self) -> Schedule {
+  if @members.is_empty() { fail Mistake.no_nodes }
+  limit = @limit else fail Mistake.no_limit
+  if not (0 <= limit.count < @members.size) {
+    reason = "the limit must be from 0 to {@members.size - 1}, so that a node is left to decide"
+    fail Mistake.on_line(limit.line, reason)
+  }
+
+  var members = @members
+  for crash in @crashes {
+    edit member = members[@id_of(crash.line, crash.name)]
+    if member.crash is not none {
+      fail Mistake.on_line(crash.line, "{crash.name} crashes twice")
+    }
+
+    reaches = Set.of(crash.listeners.map(name => @id_of(crash.line, name)))
+    member.crash = Crash { round: crash.round, reaches }
+  }
+
+  Schedule { limit: limit.count, members }
+}
+
+fn Draft.id_of(self, line: Int, name: Str) -> NodeId {
+  @ids.get(name) else fail Mistake.on_line(line, "no node is called '{name}'")
+}

@@ -1,0 +1,69 @@
+const pair = "limit 1\nAda starts with 7\nBob starts with 2\n"
+
+const every_part = """
+  # Lines may come in any order.
+  Gödel crashes in round 2 reaching Ada,Bob, Ada
+
+  Ada starts with 7  # A comment.
+  Bob starts with -2
+  Gödel starts with 0
+  Bob crashes in round 1 reaching nobody
+  limit 2
+  """
+
+fn complaint(text: Str) -> Text {
+  _ = parse(text) catch mistake { return "{mistake}" }
+  "accepted"
+}
+
+test "every part of the format is read" {
+  text = each("", "\u{feff}") + every_part.replace("\n", each("\n", "\r\n"))
+  members: List<Member> = [
+    Member { name: "Ada", value: 7 },
+    Member { name: "Bob", value: -2, crash: Crash { round: 1, reaches: Set() } },
+    Member { name: "Gödel", value: 0, crash: Crash { round: 2, reaches: Set.of([0, 1]) } },
+  ]
+  expect parse(text) == Schedule { limit: 2, members }
+}
+
+test "a schedule needs nodes, and a limit that leaves a survivor" {
+  expect parse("") fails :no_nodes
+  expect parse("Ada starts with 7") fails :no_limit
+  expect complaint(pair.replace("limit 1", each("limit 2", "limit -1")))
+    == "line 1: the limit must be from 0 to 1, so that a node is left to decide"
+}
+
+test "a mistake is reported with its line" {
+  (line, reason) = each(
+    ("limit 1", "the limit is given twice"),
+    ("limit", "expected a line such as 'limit 2'"),
+    ("Cy has 3", "expected a line such as 'Ada starts with 7'"),
+    ("Ada starts with 1", "Ada starts twice"),
+    ("nobody starts with 1", "a node can't be called 'nobody'"),
+    ("- starts with 1", "a node can't be called '-'"),
+    ("\u{1b}[0m starts with 1", "a node can't be called '\u{1b}[0m'"),
+    ("Cy starts with 1.5", "'1.5' isn't a whole number that fits 64 bits"),
+    ("Ada crashes in round 0 reaching Bob", "rounds start at 1"),
+    ("Cy crashes in round 1 reaching Bob", "no node is called 'Cy'"),
+    ("Ada crashes in round 1 reaching Bob, nobody", "no node is called 'nobody'"),
+  )
+  expect complaint(pair + line) == "line 4: {reason}"
+}
+
+test "a crash has to say whom it reaches" {
+  expect complaint(pair + "Ada crashes in round 1" + each("", " reaching"))
+    == "line 4: expected a line such as 'Bob crashes in round 1 reaching Ada, Cy'"
+      + " or '... reaching nobody'"
+}
+
+test "a node crashes only once" {
+  expect complaint(pair + "Ada crashes in round 1 reaching Bob\n".repeat(2))
+    == "line 5: Ada crashes twice"
+}
+
+test "damaged text is read or refused, with no panic" (position: u16, new_byte: u8?) {
+  var bytes = copy every_part.bytes
+  index = Int(position) % bytes.size
+  if new_byte is some(byte) { bytes[index] = byte } else { bytes.truncate(index) }
+  expect not complaint(bytes.utf8_lossy()).is_empty()
+}
