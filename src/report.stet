@@ -1,0 +1,103 @@
+// Tells the story of a run: a table for each round, and then what came of it.
+import unicode
+import ./cluster { Snapshot }
+import ./node { Decision, Node, NodeId }
+import ./schedule { Schedule }
+
+const headings: List<Text> = [
+  "node", "value", "knows crashed", "was told of", "waste", "deadline", "decision",
+]
+
+pub fn describe(schedule: Schedule, history: [Snapshot]) -> Text {
+  size = schedule.members.size.with_noun("node", "nodes")
+  var out = "{size}, and a limit of {crashes(schedule.limit)}.\n"
+  for round, nodes in history { out += "\n" + describe_round(schedule, round, nodes) }
+
+  last = history.size - 1
+  out + "\n" + late_crashes(schedule, last) + verdict(schedule, last, history[last])
+}
+
+fn describe_round(schedule: Schedule, round: Int, nodes: [Node?]) -> Text {
+  if round == 0 { return "Start\n" + knowledge_table(schedule, nodes) }
+
+  var out = "Round {round}\n"
+  for member in schedule.members {
+    if member.crash is some(crash) and crash.round == round {
+      listeners = names(schedule, crash.reaches, if_empty: "nobody")
+      out += "  {member.name} crashes, reaching {listeners}.\n"
+    }
+  }
+
+  var discovered = Set<NodeId>()
+  for node in survivors(nodes) { discovered.add_all(node.crashed) }
+  rounds = round.with_noun("round", "rounds")
+  out += knowledge_table(schedule, nodes)
+  out + "  Discovered by at least one survivor: {crashes(discovered.size)} in {rounds}.\n"
+}
+
+fn knowledge_table(schedule: Schedule, nodes: [Node?]) -> Text {
+  var rows: List<List<Text>> = [headings]
+  for id, slot in nodes {
+    node = slot else continue
+    rows.push([
+      schedule.members[id].name,
+      "{node.value}",
+      names(schedule, node.crashed, if_empty: "-"),
+      names(schedule, node.told, if_empty: "-"),
+      "{node.waste}",
+      "{node.deadline()}",
+      node.decision.map(decision => "{decision.value} in round {decision.round}") else "-",
+    ])
+  }
+
+  unicode.format_table(rows, []).lines().map(line => "  {line}\n").join("")
+}
+
+fn late_crashes(schedule: Schedule, last_round: Int) -> Text {
+  var out = ""
+  for member in schedule.members {
+    if member.crash is some(crash) and crash.round > last_round {
+      out += "The run ends before {member.name}'s crash in round {crash.round}.\n"
+    }
+  }
+
+  out
+}
+
+fn verdict(schedule: Schedule, last_round: Int, nodes: [Node?]) -> Text {
+  alive = survivors(nodes)
+  decisions = Set.of(alive.filter_map(node => node.decision)).keys()
+  crashed = schedule.crashes_by(last_round)
+  if crashed > schedule.limit {
+    return "With {crashes(crashed)}, the limit of {schedule.limit} is broken, "
+      + "and agreement isn't promised.\n{outcome_past_limit(decisions)}\n"
+  }
+
+  [decision] = decisions else panic("within the limit, the survivors make one decision")
+  sum = "limit {schedule.limit} + 1 - waste {alive[0].waste}"
+  """
+    Every survivor decides {decision.value} in round {decision.round} ({sum}).
+    It is now common knowledge that some node started with {decision.value}:
+    every survivor knows it, knows that every survivor knows it, and so on without end.
+
+    """
+}
+
+fn outcome_past_limit(different: [Decision]) -> Text {
+  match different {
+    [] => "Nobody survives."
+    [only] => "The survivors happen to agree on {only.value} in round {only.round}."
+    [first, ..] if different.all(other => other.value == first.value) =>
+      "The survivors decide {first.value}, but in different rounds."
+    else => "The survivors decide different values."
+  }
+}
+
+fn survivors(nodes: [Node?]) -> List<Node> { nodes.filter_map(slot => slot) }
+
+fn names(schedule: Schedule, ids: Set<NodeId>, if_empty: Str) -> Text {
+  if ids.is_empty() { return if_empty }
+  ids.keys().sorted().map(id => schedule.members[id].name).join(", ")
+}
+
+fn crashes(count: Int) -> Text { count.with_noun("crash", "crashes") }
