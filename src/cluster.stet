@@ -1,5 +1,9 @@
 // The simulated network, which carries messages in lockstep rounds and crashes nodes on schedule.
 import ./node { Message, Node, NodeId }
+import ./promises {
+  follows_from_messages, gets_through, is_alive, is_next_round, is_sound, is_start,
+}
+import ./theorem
 import ./schedule { Schedule }
 
 // Each node as it is at the end of a round, or none if it has crashed.
@@ -7,16 +11,46 @@ pub type Snapshot = List<Node?>
 
 // Plays rounds until every survivor has decided. Returns a snapshot for each, from round 0.
 pub fn run(schedule: Schedule) -> List<Snapshot> {
+  claim terminates
+
+  // However many nodes crash, every survivor has decided by round limit + 1.
+  claim 1 <= result.size <= schedule.limit + 2
+  claim every slot in result[result.size - 1] {
+    if slot is some(node) { node.decision is not none }
+  }
+
+  // Only starting values are decided, and no live node is taken for crashed.
+  claim every round in 0..result.size { is_sound(schedule, round, result[round]) }
+
+  // A node reasons only from its own value and the messages that reached it.
+  claim is_start(schedule, result[0])
+  claim every round in 1..result.size {
+    is_next_round(schedule, round, result[round - 1], result[round])
+  }
+
   var history: List<Snapshot> = [start(schedule)]
   while not all_decided(history[history.size - 1]) {
+    invariant 1 <= history.size <= schedule.limit + 2
+    invariant every past in 0..history.size { is_sound(schedule, past, history[past]) }
+    invariant is_start(schedule, history[0])
+    invariant every past in 1..history.size {
+      is_next_round(schedule, past, history[past - 1], history[past])
+    }
+
+    decreases schedule.limit + 2 - history.size
+
     round = history.size
-    history.push(play_round(schedule, history[round - 1], round))
+    next = play_round(schedule, history[round - 1], round)
+    proof theorem.stays_sound(schedule, round, history[round - 1], next)
+    history.push(next)
   }
 
   history
 }
 
 fn start(schedule: Schedule) -> Snapshot {
+  claim is_start(schedule, result)
+
   schedule.members.map(member => some(Node(member.value, schedule.limit)))
 }
 
@@ -25,16 +59,34 @@ fn all_decided(nodes: [Node?]) -> Bool {
 }
 
 fn play_round(schedule: Schedule, before: [Node?], round: Int) -> Snapshot {
-  List.filled_by(before.size, id => {
-    if before[id] is some(node) and schedule.survives(id, round) {
-      some(node.after_round(inbox(schedule, before, id, round)))
-    } else {
-      none
-    }
-  })
+  claim if is_sound(schedule, round - 1, before) { is_next_round(schedule, round, before, result) }
+
+  List.filled_by(before.size, id => play_node(schedule, before, id, round))
+}
+
+fn play_node(schedule: Schedule, before: [Node?], id: NodeId, round: Int) -> Node? {
+  claim if is_sound(schedule, round - 1, before) {
+    (result is not none) == is_alive(schedule, id, round)
+      and if result is some(node) { follows_from_messages(schedule, round, before, id, node) }
+  }
+
+  earlier = try before[id]
+  if not schedule.survives(id, round) { return none }
+  earlier.after_round(inbox(schedule, before, id, round))
 }
 
 fn inbox(schedule: Schedule, senders: [Node?], listener: NodeId, round: Int) -> List<Message?> {
+  claim result.size == senders.size
+  claim every id in 0..senders.size {
+    if senders[id] is some(sender) and gets_through(schedule, id, listener, round) {
+      result[id] is some(message)
+        and message.value == sender.value
+        and identical(message.crashed, sender.crashed)
+    } else {
+      result[id] is none
+    }
+  }
+
   List.filled_by(senders.size, id => {
     if senders[id] is some(sender) and schedule.delivers(id, listener, round) {
       some(sender.message())

@@ -29,6 +29,11 @@ pub fn Node.deadline(self) -> Int { @limit + 1 - @waste }
 // Returns the node as it is one round later. The inbox has a slot for each node of the cluster,
 // which is empty if nothing came from that node.
 pub fn Node.after_round(self, inbox: [Message?]) -> Node uses nothing {
+  claim result.value == lowest_value(@value, inbox)
+  claim identical(result.crashed, silent_senders(inbox))
+  claim identical(result.told, reported_crashes(inbox))
+  claim result.keeps_time_after(self)
+
   round = @round + 1
   var next = Node {
     ..self,
@@ -48,7 +53,25 @@ pub fn Node.after_round(self, inbox: [Message?]) -> Node uses nothing {
   next
 }
 
+// How a node's round, waste and decision follow from what it knows, and from those of a round ago.
+pub spec fn Node.keeps_time_after(self, earlier: Node) -> Bool {
+  @limit == earlier.limit
+    and @round == earlier.round + 1
+    and @waste == max(earlier.waste, max(@crashed.size - @round, @told.size - earlier.round))
+    and if earlier.decision is none and @round + @waste > @limit {
+      @decision is some(decision) and decision.value == @value and decision.round == @round
+    } else {
+      @decision == earlier.decision
+    }
+}
+
 fn lowest_value(own: Int, inbox: [Message?]) -> Int {
+  claim every slot in inbox {
+    if slot is some(message) { result <= message.value }
+  }
+
+  claim result == own or any slot in inbox { slot is some(message) and result == message.value }
+
   var lowest = own
   for slot in inbox {
     if slot is some(message) { lowest = min(lowest, message.value) }
@@ -58,6 +81,9 @@ fn lowest_value(own: Int, inbox: [Message?]) -> Int {
 }
 
 fn silent_senders(inbox: [Message?]) -> Set<NodeId> {
+  claim every sender in result { 0 <= sender < inbox.size }
+  claim every sender in 0..inbox.size { result.has(sender) == (inbox[sender] is none) }
+
   var silent = Set<NodeId>()
   for sender, slot in inbox {
     if slot is none { silent.add(sender) }
@@ -67,6 +93,16 @@ fn silent_senders(inbox: [Message?]) -> Set<NodeId> {
 }
 
 fn reported_crashes(inbox: [Message?]) -> Set<NodeId> {
+  claim every slot in inbox {
+    if slot is some(message) {
+      every id in message.crashed { result.has(id) }
+    }
+  }
+
+  claim every id in result {
+    any slot in inbox { slot is some(message) and message.crashed.has(id) }
+  }
+
   var reported = Set<NodeId>()
   for slot in inbox {
     if slot is some(message) { reported.add_all(message.crashed) }

@@ -1,0 +1,127 @@
+// The terms in which `cluster.run` states its promises. None of this runs.
+import ./node { Node }
+import ./schedule { Schedule }
+
+// The node exists, and hasn't crashed by the end of the round.
+pub spec fn is_alive(schedule: Schedule, id: Int, round: Int) -> Bool {
+  0 <= id < schedule.members.size
+    and not (schedule.members[id].crash is some(crash) and crash.round <= round)
+}
+
+// The sender lives through the round, or crashes in it and still reaches this listener.
+pub spec fn gets_through(schedule: Schedule, sender: Int, listener: Int, round: Int) -> Bool {
+  is_alive(schedule, sender, round)
+    or (is_alive(schedule, sender, round - 1)
+      and schedule.members[sender].crash is some(crash)
+      and crash.reaches.has(listener))
+}
+
+pub spec fn is_starting_value(schedule: Schedule, value: Int) -> Bool {
+  any member in schedule.members { member.value == value }
+}
+
+// What holds of every node after every round, however many have crashed.
+pub spec fn is_sound(schedule: Schedule, round: Int, nodes: [Node?]) -> Bool {
+  nodes.size == schedule.members.size
+    and (every id in 0..nodes.size { (nodes[id] is not none) == is_alive(schedule, id, round) })
+    and every id in 0..nodes.size {
+      if nodes[id] is some(node) { is_sound_node(schedule, round, id, node) }
+    }
+}
+
+pub spec fn is_sound_node(schedule: Schedule, round: Int, id: Int, node: Node) -> Bool {
+  node.limit == schedule.limit
+    and node.round == round
+    and node.waste >= 0
+    and is_starting_value(schedule, node.value)
+    and knows_who_was_silent(schedule, round, id, node)
+    and (every other in node.crashed { not is_alive(schedule, other, round) })
+    and match node.decision {
+      some(decision) => is_starting_value(schedule, decision.value) and decision.round <= round
+      none => round < schedule.limit + 1 - node.waste
+    }
+}
+
+pub spec fn knows_who_was_silent(schedule: Schedule, round: Int, id: Int, node: Node) -> Bool {
+  (every other in node.crashed { 0 <= other < schedule.members.size })
+    and every other in 0..schedule.members.size {
+      node.crashed.has(other) == not gets_through(schedule, other, id, round)
+    }
+}
+
+// Each node begins knowing only the limit and its own value.
+pub spec fn is_start(schedule: Schedule, nodes: [Node?]) -> Bool {
+  is_sound(schedule, 0, nodes) and every id in 0..nodes.size {
+    nodes[id] is some(node)
+      and node.value == schedule.members[id].value
+      and node.told.is_empty()
+      and node.waste == 0
+      and node.decision is none
+  }
+}
+
+// Exactly the live nodes complete the round, and each reasons from the messages that reached it.
+pub spec fn is_next_round(schedule: Schedule, round: Int, before: [Node?], after: [Node?]) -> Bool {
+  before.size == schedule.members.size
+    and after.size == before.size
+    and (every id in 0..after.size { (after[id] is not none) == is_alive(schedule, id, round) })
+    and every id in 0..after.size {
+      if after[id] is some(node) { follows_from_messages(schedule, round, before, id, node) }
+    }
+}
+
+// This fixes every field of the node, and reads another node only if its message got through.
+pub spec fn follows_from_messages(
+  schedule: Schedule,
+  round: Int,
+  before: [Node?],
+  id: Int,
+  node: Node,
+) -> Bool {
+  0 <= id < before.size
+    and before[id] is some(earlier)
+    and node.keeps_time_after(earlier)
+    and knows_who_was_silent(schedule, round, id, node)
+    and has_lowest_value(schedule, round, before, id, node)
+    and has_reported_crashes(schedule, round, before, id, node)
+}
+
+pub spec fn has_lowest_value(
+  schedule: Schedule,
+  round: Int,
+  before: [Node?],
+  id: Int,
+  node: Node,
+) -> Bool {
+  (every from in 0..before.size {
+    if gets_through(schedule, from, id, round) and before[from] is some(sender) {
+      node.value <= sender.value
+    }
+  })
+    and any from in 0..before.size {
+      gets_through(schedule, from, id, round)
+        and before[from] is some(sender)
+        and node.value == sender.value
+    }
+}
+
+pub spec fn has_reported_crashes(
+  schedule: Schedule,
+  round: Int,
+  before: [Node?],
+  id: Int,
+  node: Node,
+) -> Bool {
+  (every from in 0..before.size {
+    if gets_through(schedule, from, id, round) and before[from] is some(sender) {
+      every other in sender.crashed { node.told.has(other) }
+    }
+  })
+    and every other in node.told {
+      any from in 0..before.size {
+        gets_through(schedule, from, id, round)
+          and before[from] is some(sender)
+          and sender.crashed.has(other)
+      }
+    }
+}
