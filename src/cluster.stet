@@ -1,7 +1,8 @@
 // The simulated network, which carries messages in lockstep rounds and crashes nodes on schedule.
 import ./node { Message, Node, NodeId }
 import ./promises {
-  follows_from_messages, gets_through, is_alive, is_next_round, is_sound, is_start,
+  decide_together, is_within_limit, nobody_has_decided, true_waste, follows_from_messages,
+  gets_through, is_alive, is_next_round, is_sound, is_start,
 }
 import ./theorem
 import ./schedule { Schedule }
@@ -12,6 +13,16 @@ pub type Snapshot = List<Node?>
 // Plays rounds until every survivor has decided. Returns a snapshot for each, from round 0.
 pub fn run(schedule: Schedule) -> List<Snapshot> {
   claim terminates
+
+  // Within the limit, there are survivors, and they all decide one value in the last round, which
+  // is limit + 1 - waste. Nobody decides before it, not even a node that goes on to crash.
+  claim if is_within_limit(schedule, result.size - 1) {
+    last = result.size - 1
+    (any slot in result[last] { slot is not none })
+      and decide_together(last, result[last])
+      and last == schedule.limit + 1 - true_waste(schedule, last)
+      and every round in 0..last { nobody_has_decided(result[round]) }
+  }
 
   // However many nodes crash, every survivor has decided by round limit + 1.
   claim 1 <= result.size <= schedule.limit + 2
@@ -29,6 +40,7 @@ pub fn run(schedule: Schedule) -> List<Snapshot> {
   }
 
   var history: List<Snapshot> = [start(schedule)]
+  proof theorem.starts_on_course(schedule, history[0])
   while not all_decided(history[history.size - 1]) {
     invariant 1 <= history.size <= schedule.limit + 2
     invariant every past in 0..history.size { is_sound(schedule, past, history[past]) }
@@ -37,14 +49,22 @@ pub fn run(schedule: Schedule) -> List<Snapshot> {
       is_next_round(schedule, past, history[past - 1], history[past])
     }
 
+    invariant theorem.is_on_course(schedule, history.size - 1, history[history.size - 1])
+    invariant if is_within_limit(schedule, history.size - 1) {
+      every past in 0..history.size - 1 { nobody_has_decided(history[past]) }
+    }
+
     decreases schedule.limit + 2 - history.size
 
     round = history.size
     next = play_round(schedule, history[round - 1], round)
     proof theorem.stays_sound(schedule, round, history[round - 1], next)
+    proof theorem.stays_on_course(schedule, round, history[round - 1], next)
+    proof theorem.was_within_limit(schedule, round)
     history.push(next)
   }
 
+  proof theorem.someone_survives(schedule, history.size - 1, history[history.size - 1])
   history
 }
 

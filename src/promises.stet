@@ -125,3 +125,48 @@ pub spec fn has_reported_crashes(
       }
     }
 }
+
+// A crash is discovered once a node that's still alive has missed a message because of it.
+pub spec fn is_discovered(schedule: Schedule, id: Int, round: Int) -> Bool {
+  0 <= id < schedule.members.size and any witness in 0..schedule.members.size {
+    is_alive(schedule, witness, round) and not gets_through(schedule, id, witness, round)
+  }
+}
+
+pub spec fn discovered(schedule: Schedule, round: Int) -> [Int] {
+  range_list(0, schedule.members.size).filter(id => is_discovered(schedule, id, round))
+}
+
+// The most that discovered crashes have outrun the rounds so far. This is the view of an onlooker
+// who has the schedule, which no node does.
+pub spec fn true_waste(schedule: Schedule, round: Int) -> Int {
+  if round <= 0 { return 0 }
+  max(true_waste(schedule, round - 1), discovered(schedule, round).size - round)
+}
+
+pub spec fn crashed_by(schedule: Schedule, round: Int) -> [Int] {
+  range_list(0, schedule.members.size).filter(id => not is_alive(schedule, id, round))
+}
+
+pub spec fn is_within_limit(schedule: Schedule, round: Int) -> Bool {
+  crashed_by(schedule, round).size <= schedule.limit
+}
+
+pub spec fn nobody_has_decided(nodes: [Node?]) -> Bool {
+  every slot in nodes {
+    if slot is some(node) { node.decision is none }
+  }
+}
+
+// Every live node has decided in this very round, and all on one value.
+pub spec fn decide_together(round: Int, nodes: [Node?]) -> Bool {
+  every slot in nodes {
+    every other_slot in nodes {
+      if slot is some(node) and other_slot is some(other) {
+        node.decision is some(decision)
+          and decision.round == round
+          and other.decision == node.decision
+      }
+    }
+  }
+}
