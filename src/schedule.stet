@@ -1,5 +1,6 @@
 // What's fixed before a run: who takes part, what they start with, and how they crash.
 import ./node { NodeId }
+import ./promises
 
 pub type Round = Int where it >= 1
 
@@ -24,5 +25,7 @@ pub fn Schedule.delivers(self, sender: NodeId, listener: NodeId, round: Int) -> 
 
 // How many nodes have crashed by the end of the round.
 pub fn Schedule.crashes_by(self, round: Int) -> Int {
+  claim result == promises.crashed_by(self, round).size
+
   @members.count(member => member.crash is some(crash) and crash.round <= round)
 }
