@@ -40,15 +40,11 @@ pub fn run(schedule: Schedule) -> List<Snapshot> {
   }
 
   var history: List<Snapshot> = [start(schedule)]
+
+  // The base of the induction over rounds.
   proof theorem.starts_on_course(schedule, history[0])
   while not all_decided(history[history.size - 1]) {
-    invariant 1 <= history.size <= schedule.limit + 2
-    invariant every past in 0..history.size { is_sound(schedule, past, history[past]) }
-    invariant is_start(schedule, history[0])
-    invariant every past in 1..history.size {
-      is_next_round(schedule, past, history[past - 1], history[past])
-    }
-
+    // What the induction carries from each round to the next.
     invariant theorem.is_on_course(schedule, history.size - 1, history[history.size - 1])
     invariant if is_within_limit(schedule, history.size - 1) {
       every past in 0..history.size - 1 { nobody_has_decided(history[past]) }

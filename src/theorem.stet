@@ -1,9 +1,10 @@
 // Why the promises hold. Each lemma about a round takes the nodes before it and after it.
 //
-// No node's waste is ever above the true waste, so nobody decides early. The true waste is a peak
-// of (discovered crashes - rounds), which only falls in a clean round: one that discovers no crash.
-// All survivors of a clean round heard the same senders, so from then on they have the same value,
-// and they all know the peak. Within the limit, the deadline can't come while the peak still lasts.
+// No node's waste is ever above the true waste, so nobody decides early. The true waste is the peak
+// of a lead: discovered crashes minus rounds. The lead only falls in a clean round, which discovers
+// no crash. All survivors of a clean round heard the same senders, so from then on they have the
+// same value, and they all know the peak. Within the limit, the deadline can't come while the lead
+// is still at its peak.
 import ./node { Node }
 import ./promises {
   crashed_by, decide_together, discovered, follows_from_messages, gets_through, is_alive,
@@ -76,9 +77,9 @@ pub proof fn stays_on_course(schedule: Schedule, round: Int, before: [Node?], af
   waste_stays_honest(schedule, round, before, after)
   prove if is_past_peak(schedule, round) { are_settled(true_waste(schedule, round), after) } by {
     discoveries_last(schedule, round)
-    if is_past_peak(schedule, round - 1) {
-      shared_value_lasts(schedule, round, before, after)
-    } else {
+
+    // Settled nodes stay settled. Otherwise the peak has only just passed, so this round is clean.
+    if not is_past_peak(schedule, round - 1) {
       clean_round_shares_values(schedule, round, before, after)
       clean_round_shares_crashes(schedule, round, before, after)
     }
@@ -119,11 +120,6 @@ proof fn knows_only_discovered_crashes(
   claim every other in node.told { is_discovered(schedule, other, round - 1) }
 }
 
-proof fn shared_value_lasts(schedule: Schedule, round: Int, before: [Node?], after: [Node?]) {
-  require share_a_value(before), is_next_round(schedule, round, before, after)
-  claim share_a_value(after)
-}
-
 proof fn clean_round_shares_values(
   schedule: Schedule,
   round: Int,
@@ -157,12 +153,6 @@ proof fn hears_every_witness(schedule: Schedule, round: Int, before: [Node?], id
   require is_sound(schedule, round - 1, before), is_alive(schedule, id, round)
   require follows_from_messages(schedule, round, before, id, node), is_clean(schedule, round)
   claim every other in discovered(schedule, round - 1) { node.told.has(other) }
-
-  prove every witness in 0..before.size {
-    if is_alive(schedule, witness, round - 1) { gets_through(schedule, witness, id, round) }
-  } by {
-    prove not is_discovered(schedule, witness, round)
-  }
 
   prove every witness in 0..before.size {
     every other in 0..before.size {
