@@ -16,3 +16,14 @@ However many crash:
 4. Nobody decides later than the limit plus one.
 5. A decided value is one that some node started with.
 6. A node reasons only from the messages that reached it, and never takes a live node for crashed.
+
+## Other rules
+- A run ends as soon as every live node has decided. A crash that's scheduled later never happens,
+  doesn't count against the limit, and is mentioned at the end.
+- A node that crashes in a round receives nothing and decides nothing in that round.
+- Past the limit, a node that has decided keeps sending and never changes its decision. A deadline
+  may then jump into the past, even below round 1, and the node decides at once.
+- The deadline starts at the limit plus one even if the limit leaves only one node, where a round
+  fewer could do.
+- Names are compared exactly, and can't be `nobody` or `-`, or hold control characters.
+- A comma in a schedule counts as a space.
