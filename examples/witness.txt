@@ -1,5 +1,5 @@
-# Only Cy sees two crashes in round 1, and Cy crashes before telling anyone. The silence of all three
-# then gives Ada and Bob the same deadline that Cy had.
+# Only Cy sees two crashes in round 1, and Cy crashes before telling anyone. The silence of all
+# three then gives Ada and Bob the same deadline that Cy had.
 limit 3
 
 Ada starts with 7

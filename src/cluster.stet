@@ -1,11 +1,11 @@
 // The simulated network, which carries messages in lockstep rounds and crashes nodes on schedule.
 import ./node { Message, Node, NodeId }
 import ./promises {
-  decide_together, is_within_limit, nobody_has_decided, true_waste, follows_from_messages,
-  gets_through, is_alive, is_next_round, is_sound, is_start,
+  decide_together, follows_from_messages, gets_through, is_alive, is_next_round, is_sound, is_start,
+  is_within_limit, nobody_has_decided, true_waste,
 }
-import ./theorem
 import ./schedule { Schedule }
+import ./theorem
 
 // Each node as it is at the end of a round, or none if it has crashed.
 pub type Snapshot = List<Node?>
