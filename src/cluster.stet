@@ -24,6 +24,16 @@ pub fn run(schedule: Schedule) -> List<Snapshot> {
       and every round in 0..last { nobody_has_decided(result[round]) }
   }
 
+  // Within the limit, each survivor ends knowing the true waste, so its deadline is the last round.
+  claim if is_within_limit(schedule, result.size - 1) {
+    last = result.size - 1
+    every slot in result[last] {
+      if slot is some(node) {
+        node.waste == true_waste(schedule, last) and node.deadline() == last
+      }
+    }
+  }
+
   // However many nodes crash, every survivor has decided by round limit + 1.
   claim 1 <= result.size <= schedule.limit + 2
   claim every slot in result[result.size - 1] {
