@@ -1,4 +1,6 @@
 // The simulated network, which carries messages in lockstep rounds and crashes nodes on schedule.
+import ./attained
+import ./knowledge { is_common_knowledge }
 import ./node { Message, Node, NodeId }
 import ./promises {
   decide_together, follows_from_messages, gets_through, is_alive, is_next_round, is_sound, is_start,
@@ -34,6 +36,14 @@ pub fn run(schedule: Schedule) -> List<Snapshot> {
     }
   }
 
+  // Within the limit, it's then common knowledge that some node started with the decided value.
+  claim if is_within_limit(schedule, result.size - 1) {
+    last = result.size - 1
+    every slot in result[last] {
+      if slot?.decision is some(decision) { is_common_knowledge(schedule, last, decision.value) }
+    }
+  }
+
   // However many nodes crash, every survivor has decided by round limit + 1.
   claim 1 <= result.size <= schedule.limit + 2
   claim every slot in result[result.size - 1] {
@@ -56,6 +66,7 @@ pub fn run(schedule: Schedule) -> List<Snapshot> {
   while not all_decided(history[history.size - 1]) {
     // What the induction carries from each round to the next.
     invariant theorem.is_on_course(schedule, history.size - 1, history[history.size - 1])
+    invariant attained.hold_heard_values(schedule, history.size - 1, history[history.size - 1])
     invariant if is_within_limit(schedule, history.size - 1) {
       every past in 0..history.size - 1 { nobody_has_decided(history[past]) }
     }
@@ -67,10 +78,12 @@ pub fn run(schedule: Schedule) -> List<Snapshot> {
     proof theorem.stays_sound(schedule, round, history[round - 1], next)
     proof theorem.stays_on_course(schedule, round, history[round - 1], next)
     proof theorem.was_within_limit(schedule, round)
+    proof attained.values_stay_heard(schedule, round, history[round - 1], next)
     history.push(next)
   }
 
   proof theorem.someone_survives(schedule, history.size - 1, history[history.size - 1])
+  proof attained.decisions_are_common(schedule, history.size - 1, history[history.size - 1])
   history
 }
 

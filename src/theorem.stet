@@ -57,7 +57,7 @@ spec fn is_on_time(schedule: Schedule, round: Int, nodes: [Node?]) -> Bool {
   }
 }
 
-spec fn is_clean(schedule: Schedule, round: Int) -> Bool {
+pub spec fn is_clean(schedule: Schedule, round: Int) -> Bool {
   every id in 0..schedule.members.size {
     if is_discovered(schedule, id, round) { is_discovered(schedule, id, round - 1) }
   }
@@ -165,7 +165,7 @@ proof fn hears_every_witness(schedule: Schedule, round: Int, before: [Node?], id
 }
 
 // While anyone is left to notice the silence, a discovered crash stays discovered.
-proof fn discoveries_last(schedule: Schedule, round: Int) {
+pub proof fn discoveries_last(schedule: Schedule, round: Int) {
   claim if any id in 0..schedule.members.size { is_alive(schedule, id, round) } {
     discovered(schedule, round).size > discovered(schedule, round - 1).size
       or is_clean(schedule, round)
@@ -174,7 +174,7 @@ proof fn discoveries_last(schedule: Schedule, round: Int) {
   }
 }
 
-proof fn only_crashes_are_discovered(schedule: Schedule, round: Int) {
+pub proof fn only_crashes_are_discovered(schedule: Schedule, round: Int) {
   claim discovered(schedule, round).size <= crashed_by(schedule, round).size
 
   pigeonhole(discovered(schedule, round), id => id, crashed_by(schedule, round))
