@@ -211,7 +211,7 @@ proof fn view_shows_discoveries(world: Schedule, other: Schedule, id: Int, round
   }
 }
 
-proof fn lead_is_at_most_waste(world: Schedule, past: Int, round: Int) {
+pub proof fn lead_is_at_most_waste(world: Schedule, past: Int, round: Int) {
   require 0 <= past <= round
   decreases round
   claim lead(world, past) <= true_waste(world, round)

@@ -1,6 +1,7 @@
 // The simulated network, which carries messages in lockstep rounds and crashes nodes on schedule.
 import ./attained
-import ./knowledge { is_common_knowledge }
+import ./knowledge { is_common_knowledge, leaves_two }
+import ./no_sooner
 import ./node { Message, Node, NodeId }
 import ./promises {
   decide_together, follows_from_messages, gets_through, is_alive, is_next_round, is_sound, is_start,
@@ -44,6 +45,13 @@ pub fn run(schedule: Schedule) -> List<Snapshot> {
     }
   }
 
+  // In no earlier round is that common knowledge of any value, if the limit leaves two survivors.
+  claim if is_within_limit(schedule, result.size - 1) and leaves_two(schedule) {
+    every round in 0..result.size - 1 {
+      every value: Int { not is_common_knowledge(schedule, round, value) }
+    }
+  }
+
   // However many nodes crash, every survivor has decided by round limit + 1.
   claim 1 <= result.size <= schedule.limit + 2
   claim every slot in result[result.size - 1] {
@@ -84,6 +92,7 @@ pub fn run(schedule: Schedule) -> List<Snapshot> {
 
   proof theorem.someone_survives(schedule, history.size - 1, history[history.size - 1])
   proof attained.decisions_are_common(schedule, history.size - 1, history[history.size - 1])
+  proof no_sooner.nothing_is_common_before(schedule, history.size - 1)
   history
 }
 

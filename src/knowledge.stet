@@ -51,3 +51,11 @@ pub spec data Depth { levels: Int }
 pub spec fn is_common_knowledge(world: Schedule, round: Int, value: Int) -> Bool {
   every depth: Depth { is_known_to_depth(world, round, value, depth.levels) }
 }
+
+// The limit leaves two survivors, so there's always a second node to be unsure of the first.
+pub spec fn leaves_two(world: Schedule) -> Bool {
+  world.limit <= world.members.size - 2 and fits_in_a_set(world)
+}
+
+// A crash's listeners are a Set, which has room for no more nodes than this.
+pub spec fn fits_in_a_set(world: Schedule) -> Bool { world.members.size < 1 << 32 }

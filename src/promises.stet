@@ -140,6 +140,8 @@ pub spec fn discovered(schedule: Schedule, round: Int) -> [Int] {
 // The most that discovered crashes have outrun the rounds so far. This is the view of an onlooker
 // who has the schedule, which no node does.
 pub spec fn true_waste(schedule: Schedule, round: Int) -> Int {
+  claim result >= 0
+
   if round <= 0 { return 0 }
   max(true_waste(schedule, round - 1), discovered(schedule, round).size - round)
 }
