@@ -1,14 +1,33 @@
 // Tells the story of a run: a table for each round, and then what came of it.
 import unicode
 import ./cluster { Snapshot }
+import ./knowledge { is_common_knowledge }
 import ./node { Decision, Node, NodeId }
+import ./promises { decide_together, is_within_limit, true_waste }
 import ./schedule { Schedule }
 
 const headings: List<Text> = [
   "node", "value", "knows crashed", "was told of", "waste", "deadline", "decision",
 ]
 
+// What the closing sentences rest on. It follows from the claims of `cluster.run`.
+pub spec fn ends_as_promised(schedule: Schedule, last: Int, nodes: [Node?]) -> Bool {
+  if not is_within_limit(schedule, last) { return true }
+  (any slot in nodes { slot is not none })
+    and decide_together(last, nodes)
+    and last == schedule.limit + 1 - true_waste(schedule, last)
+    and every slot in nodes {
+      if slot is some(node) and node.decision is some(decision) {
+        node.waste == true_waste(schedule, last)
+          and is_common_knowledge(schedule, last, decision.value)
+      }
+    }
+}
+
 pub fn describe(schedule: Schedule, history: [Snapshot]) -> Text {
+  proved require history.size >= 1
+  proved require ends_as_promised(schedule, history.size - 1, history[history.size - 1])
+
   size = schedule.members.size.with_noun("node", "nodes")
   var out = "{size}, and a limit of {crashes(schedule.limit)}.\n"
   for round, nodes in history { out += "\n" + describe_round(schedule, round, nodes) }
@@ -65,6 +84,9 @@ fn late_crashes(schedule: Schedule, last_round: Int) -> Text {
 }
 
 fn verdict(schedule: Schedule, last_round: Int, nodes: [Node?]) -> Text {
+  proved require ends_as_promised(schedule, last_round, nodes)
+  claim never panics
+
   alive = survivors(nodes)
   decisions = Set.of(alive.filter_map(node => node.decision)).keys()
   crashed = schedule.crashes_by(last_round)
@@ -73,8 +95,17 @@ fn verdict(schedule: Schedule, last_round: Int, nodes: [Node?]) -> Text {
       + "and agreement isn't promised.\n{outcome_past_limit(decisions)}\n"
   }
 
-  [decision] = decisions else panic("within the limit, the survivors make one decision")
-  sum = "limit {schedule.limit} + 1 - waste {alive[0].waste}"
+  [decision] = decisions else never
+  announce(schedule, decision, alive[0].waste)
+}
+
+fn announce(schedule: Schedule, decision: Decision, waste: Int) -> Text {
+  // These sentences may only be printed where they're true.
+  proved require waste == true_waste(schedule, decision.round)
+  proved require decision.round == schedule.limit + 1 - waste
+  proved require is_common_knowledge(schedule, decision.round, decision.value)
+
+  sum = "limit {schedule.limit} + 1 - waste {waste}"
   """
     Every survivor decides {decision.value} in round {decision.round} ({sum}).
     It is now common knowledge that some node started with {decision.value}:
