@@ -107,16 +107,17 @@ fn all_decided(nodes: [Node?]) -> Bool {
 }
 
 fn play_round(schedule: Schedule, before: [Node?], round: Int) -> Snapshot {
-  claim if is_sound(schedule, round - 1, before) { is_next_round(schedule, round, before, result) }
+  proved require is_sound(schedule, round - 1, before), round <= schedule.limit + 1
+  claim is_next_round(schedule, round, before, result)
 
   List.filled_by(before.size, id => play_node(schedule, before, id, round))
 }
 
 fn play_node(schedule: Schedule, before: [Node?], id: NodeId, round: Int) -> Node? {
-  claim if is_sound(schedule, round - 1, before) {
-    (result is not none) == is_alive(schedule, id, round)
-      and if result is some(node) { follows_from_messages(schedule, round, before, id, node) }
-  }
+  require 0 <= id < before.size
+  proved require is_sound(schedule, round - 1, before), round <= schedule.limit + 1
+  claim (result is not none) == is_alive(schedule, id, round)
+  claim if result is some(node) { follows_from_messages(schedule, round, before, id, node) }
 
   earlier = try before[id]
   if not schedule.survives(id, round) { return none }
@@ -124,6 +125,7 @@ fn play_node(schedule: Schedule, before: [Node?], id: NodeId, round: Int) -> Nod
 }
 
 fn inbox(schedule: Schedule, senders: [Node?], listener: NodeId, round: Int) -> List<Message?> {
+  require senders.size == schedule.members.size
   claim result.size == senders.size
   claim every id in 0..senders.size {
     if senders[id] is some(sender) and gets_through(schedule, id, listener, round) {

@@ -10,16 +10,16 @@ pub data Message { value: Int, crashed: Set<NodeId> }
 pub data Decision { value: Int, round: Int }
 
 pub type Node {
-  pub readonly limit: Int,
-  pub readonly round: Int = 0,  // The number of rounds that it has completed.
+  pub readonly limit: Size,
+  pub readonly round: Size = 0,  // The number of rounds that it has completed.
   pub readonly value: Int,  // The lowest starting value that it has heard of.
   pub readonly crashed: Set<NodeId> = Set(),  // The crashes that it knows of now.
   pub readonly told: Set<NodeId> = Set(),  // The crashes that its senders knew of a round ago.
-  pub readonly waste: Int = 0,  // The most that it knows discovered crashes to have outrun rounds.
+  pub readonly waste: Size = 0,  // The most that it knows discovered crashes to have outrun rounds.
   pub readonly decision: Decision? = none,
 }
 
-pub fn Node.new(value: Int, limit: Int) -> Node { Node { limit, value } }
+pub fn Node.new(value: Int, limit: Size) -> Node { Node { limit, value } }
 
 pub fn Node.message(self) -> Message { Message { value: @value, crashed: @crashed } }
 
@@ -29,6 +29,7 @@ pub fn Node.deadline(self) -> Int { @limit + 1 - @waste }
 // Returns the node as it is one round later. The inbox has a slot for each node of the cluster,
 // which is empty if nothing came from that node.
 pub fn Node.after_round(self, inbox: [Message?]) -> Node uses nothing {
+  require Size.of(@round + 1) is not none
   claim result.value == lowest_value(@value, inbox)
   claim identical(result.crashed, silent_senders(inbox))
   claim identical(result.told, reported_crashes(inbox))

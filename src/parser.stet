@@ -22,6 +22,8 @@ type Draft {
   ids: Map<Text, NodeId> = Map(),
   crashes: List<CrashLine> = [],
 }
+  claim every name, id in @ids { 0 <= id < @members.size and @members[id].name == name }
+  claim every member in @members { member.crash is none }
 
 type LimitLine { line: Int, count: Int }
 type CrashLine { line: Int, name: Text, round: Round, listeners: List<Text> }
@@ -50,8 +52,8 @@ fn Draft.add_line(edit self, line: Int, words: [Str]) {
       }
 
       if @ids.has(name) { fail Mistake.on_line(line, "{name} starts twice") }
-      @ids[name] = @members.size
       @members.push(Member { name, value: number(line, value) })
+      @ids[name] = @members.size - 1
     }
     [name, "crashes", "in", "round", digits, "reaching", _, ..] => {
       round = Round.of(number(line, digits)) else fail Mistake.on_line(line, "rounds start at 1")
@@ -89,6 +91,13 @@ fn Draft.finish(self) -> Schedule {
 
   var members = @members
   for crash in @crashes {
+    invariant members.size == @members.size
+    invariant every member in members {
+      if member.crash is some(added) {
+        every id in added.reaches { 0 <= id < members.size }
+      }
+    }
+
     edit member = members[@id_of(crash.line, crash.name)]
     if member.crash is not none {
       fail Mistake.on_line(crash.line, "{crash.name} crashes twice")
@@ -102,5 +111,9 @@ fn Draft.finish(self) -> Schedule {
 }
 
 fn Draft.id_of(self, line: Int, name: Str) -> NodeId {
+  claim if succeeds {
+    0 <= result < @members.size and @members[result].name == name
+  }
+
   @ids.get(name) else fail Mistake.on_line(line, "no node is called '{name}'")
 }

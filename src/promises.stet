@@ -36,6 +36,7 @@ pub spec fn is_sound_node(schedule: Schedule, round: Int, id: Int, node: Node) -
     and is_starting_value(schedule, node.value)
     and knows_who_was_silent(schedule, round, id, node)
     and (every other in node.crashed { not is_alive(schedule, other, round) })
+    and (every other in node.told { node.crashed.has(other) })
     and match node.decision {
       some(decision) => is_starting_value(schedule, decision.value) and decision.round <= round
       none => round < schedule.limit + 1 - node.waste

@@ -3,7 +3,7 @@ import unicode
 import ./cluster { Snapshot }
 import ./knowledge { is_common_knowledge }
 import ./node { Decision, Node, NodeId }
-import ./promises { decide_together, is_within_limit, true_waste }
+import ./promises { decide_together, is_sound, is_within_limit, true_waste }
 import ./schedule { Schedule }
 
 const headings: List<Text> = [
@@ -26,6 +26,7 @@ pub spec fn ends_as_promised(schedule: Schedule, last: Int, nodes: [Node?]) -> B
 
 pub fn describe(schedule: Schedule, history: [Snapshot]) -> Text {
   proved require history.size >= 1
+  proved require every round in 0..history.size { is_sound(schedule, round, history[round]) }
   proved require ends_as_promised(schedule, history.size - 1, history[history.size - 1])
 
   size = schedule.members.size.with_noun("node", "nodes")
@@ -37,6 +38,8 @@ pub fn describe(schedule: Schedule, history: [Snapshot]) -> Text {
 }
 
 fn describe_round(schedule: Schedule, round: Int, nodes: [Node?]) -> Text {
+  proved require is_sound(schedule, round, nodes)
+
   if round == 0 { return "Start\n" + knowledge_table(schedule, nodes) }
 
   var out = "Round {round}\n"
@@ -55,6 +58,13 @@ fn describe_round(schedule: Schedule, round: Int, nodes: [Node?]) -> Text {
 }
 
 fn knowledge_table(schedule: Schedule, nodes: [Node?]) -> Text {
+  proved require nodes.size == schedule.members.size
+  proved require every slot in nodes {
+    if slot is some(node) {
+      schedule.has_all(node.crashed) and schedule.has_all(node.told)
+    }
+  }
+
   var rows: List<List<Text>> = [headings]
   for id, slot in nodes {
     node = slot else continue
@@ -85,7 +95,6 @@ fn late_crashes(schedule: Schedule, last_round: Int) -> Text {
 
 fn verdict(schedule: Schedule, last_round: Int, nodes: [Node?]) -> Text {
   proved require ends_as_promised(schedule, last_round, nodes)
-  claim never panics
 
   alive = survivors(nodes)
   decisions = Set.of(alive.filter_map(node => node.decision)).keys()
@@ -127,6 +136,8 @@ fn outcome_past_limit(different: [Decision]) -> Text {
 fn survivors(nodes: [Node?]) -> List<Node> { nodes.filter_map(slot => slot) }
 
 fn names(schedule: Schedule, ids: Set<NodeId>, if_empty: Str) -> Text {
+  proved require schedule.has_all(ids)
+
   if ids.is_empty() { return if_empty }
   ids.keys().sorted().map(id => schedule.members[id].name).join(", ")
 }
