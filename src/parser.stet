@@ -23,7 +23,7 @@ type Draft {
   crashes: List<CrashLine> = [],
 }
   claim every name, id in @ids { 0 <= id < @members.size and @members[id].name == name }
-  claim every member in @members { member.crash is none }
+  claim every id, member in @members { @ids.get(member.name) == id and member.crash is none }
 
 type LimitLine { line: Int, count: Int }
 type CrashLine { line: Int, name: Text, round: Round, listeners: List<Text> }
@@ -81,7 +81,36 @@ fn number(line: Int, word: Str) -> Int {
   word.to_int() else fail Mistake.on_line(line, "'{word}' isn't a whole number that fits 64 bits")
 }
 
+// The member crashes as the line says: in that round, and reaching just the nodes that it names.
+spec fn CrashLine.describes(self, member: Member, members: [Member]) -> Bool {
+  member.name == @name
+    and member.crash is some(crash)
+    and crash.round == @round
+    and every id in 0..members.size { crash.reaches.has(id) == @listeners.has(members[id].name) }
+}
+
+spec fn crash_as_written(members: [Member], lines: [CrashLine], named: [Member]) -> Bool {
+  (every line in lines {
+    any member in members { line.describes(member, named) }
+  })
+    and every member in members {
+      member.crash is none or any line in lines { line.describes(member, named) }
+    }
+}
+
 fn Draft.finish(self) -> Schedule {
+  // The limit, the names and the values are as they were read.
+  claim if succeeds {
+    @limit?.count == result.limit
+      and result.members.size == @members.size
+      and every id, member in result.members {
+        member.name == @members[id].name and member.value == @members[id].value
+      }
+  }
+
+  // No crash is lost, changed, given to the wrong node or made up.
+  claim if succeeds { crash_as_written(result.members, @crashes, @members) }
+
   if @members.is_empty() { fail Mistake.no_nodes }
   limit = @limit else fail Mistake.no_limit
   if not (0 <= limit.count < @members.size) {
@@ -90,8 +119,13 @@ fn Draft.finish(self) -> Schedule {
   }
 
   var members = @members
-  for crash in @crashes {
+  for done, crash in @crashes {
     invariant members.size == @members.size
+    invariant every id, member in members {
+      member.name == @members[id].name and member.value == @members[id].value
+    }
+
+    invariant crash_as_written(members, @crashes[..done], @members)
     invariant every member in members {
       if member.crash is some(added) {
         every id in added.reaches { 0 <= id < members.size }

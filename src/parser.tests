@@ -1,3 +1,6 @@
+import random { Rng }
+import ./samples { pick, random_schedule }
+
 const pair = "limit 1\nAda starts with 7\nBob starts with 2\n"
 
 const every_part = """
@@ -26,6 +29,43 @@ test "every part of the format is read" {
   expect parse(text) == Schedule { limit: 2, members }
 }
 
+// The schedule's sentences in any order, except that the nodes start in their own.
+fn sentences(edit rng: Rng, schedule: Schedule) -> List<Text> {
+  var lines = schedule.members.map(member => "{member.name} starts with {member.value}")
+  lines.insert(rng.below(lines.size + 1), "limit {schedule.limit}")
+  for member in schedule.members {
+    crash = member.crash else continue
+    names = crash.reaches.keys().map(id => schedule.members[id].name)
+    listeners = if names.is_empty() {
+      "nobody"
+    } else {
+      names.join(pick(edit rng, [",", ", ", " "]))
+    }
+
+    line = "{member.name} crashes in round {crash.round} reaching {listeners}"
+    lines.insert(rng.below(lines.size + 1), line)
+  }
+
+  lines
+}
+
+test "a schedule reads back as it was written, in any layout" (seed: u64) {
+  var rng = random.new(seed)
+  schedule = random_schedule(edit rng)
+  var text = ""
+  for sentence in sentences(edit rng, schedule) {
+    if not text.is_empty() {
+      text += pick(edit rng, ["\n", "\r\n", "\n\n", "\n# limit 0\n"])
+    }
+
+    text += pick(edit rng, ["", "  ", "\t"])
+    text += sentence.replace(" ", pick(edit rng, [" ", "   ", "\t"]))
+    text += pick(edit rng, ["", " ", ",", "#Ada", " # Ada # Adam"])
+  }
+
+  expect parse(text) == schedule
+}
+
 test "a schedule needs nodes, and a limit that leaves a survivor" {
   expect parse("") fails :no_nodes
   expect parse("Ada starts with 7") fails :no_limit
@@ -43,11 +83,25 @@ test "a mistake is reported with its line" {
     ("- starts with 1", "a node can't be called '-'"),
     ("\u{1b}[0m starts with 1", "a node can't be called '\u{1b}[0m'"),
     ("Cy starts with 1.5", "'1.5' isn't a whole number that fits 64 bits"),
+    (
+      "Cy starts with 9223372036854775808",
+      "'9223372036854775808' isn't a whole number that fits 64 bits",
+    ),
+    ("Cy starts with 1,000", "expected a line such as 'Ada starts with 7'"),
+    ("limit 1 2", "expected a line such as 'limit 2'"),
+    ("ada crashes in round 1 reaching Bob", "no node is called 'ada'"),
+    ("Ada crashes in round 1 reaching nobody, Bob", "no node is called 'nobody'"),
+    ("Ada crashes in round -1 reaching Bob", "rounds start at 1"),
     ("Ada crashes in round 0 reaching Bob", "rounds start at 1"),
     ("Cy crashes in round 1 reaching Bob", "no node is called 'Cy'"),
     ("Ada crashes in round 1 reaching Bob, nobody", "no node is called 'nobody'"),
   )
   expect complaint(pair + line) == "line 4: {reason}"
+}
+
+test "blank lines and comments count towards a mistake's line" {
+  expect complaint("\n# A comment.\r\n\r\n" + pair + "limit 1")
+    == "line 7: the limit is given twice"
 }
 
 test "a crash has to say whom it reaches" {
