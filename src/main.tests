@@ -4,8 +4,11 @@ import server/scenarios { CommandResult, run_command }
 const burst: Str = embed "../examples/burst.txt"
 const burst_output: Str = embed "../examples/burst.out"
 const chain: Str = embed "../examples/chain.txt"
+const chain_output: Str = embed "../examples/chain.out"
 const witness: Str = embed "../examples/witness.txt"
+const witness_output: Str = embed "../examples/witness.out"
 const too_many: Str = embed "../examples/too-many.txt"
+const too_many_output: Str = embed "../examples/too-many.out"
 
 const pair = "limit 0\nA starts with 1\nB starts with 2\n"
 
@@ -25,6 +28,14 @@ test "the schedule comes from a file or from standard input" with scenarios {
     expect run_command("burst.txt") == CommandResult { stdout: burst_output }
     expect run_command("", input: burst) == CommandResult { stdout: burst_output }
     expect run_command("-", input: burst) == CommandResult { stdout: burst_output }
+  })
+}
+
+test "the other examples print their tables" with scenarios {
+  with_tool(() => {
+    expect run_command("", input: chain) == CommandResult { stdout: chain_output }
+    expect run_command("", input: witness) == CommandResult { stdout: witness_output }
+    expect run_command("", input: too_many) == CommandResult { stdout: too_many_output }
   })
 }
 

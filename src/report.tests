@@ -1,0 +1,90 @@
+import ./cluster
+import ./parser
+
+fn story(text: Str) -> Text {
+  schedule = parser.parse(text)
+  describe(schedule, cluster.run(schedule))
+}
+
+test "past the limit, a deadline can be in the past, and a decision outlasts its value" {
+  schedule = """
+    limit 1
+    A starts with 5
+    B starts with 6
+    C starts with 1
+    D starts with 7
+    E starts with 8
+    F starts with 9
+    C crashes in round 1 reaching B
+    D crashes in round 1 reaching B
+    E crashes in round 1 reaching B
+    F crashes in round 1 reaching B
+    """
+  expect story(schedule) == """
+    6 nodes, and a limit of 1 crash.
+
+    Start
+      node  value  knows crashed  was told of  waste  deadline  decision
+      A     5      -              -            0      2         -
+      B     6      -              -            0      2         -
+      C     1      -              -            0      2         -
+      D     7      -              -            0      2         -
+      E     8      -              -            0      2         -
+      F     9      -              -            0      2         -
+
+    Round 1
+      C crashes, reaching B.
+      D crashes, reaching B.
+      E crashes, reaching B.
+      F crashes, reaching B.
+      node  value  knows crashed  was told of  waste  deadline  decision
+      A     5      C, D, E, F     -            3      -1        5 in round 1
+      B     1      -              -            0      2         -
+      Discovered by at least one survivor: 4 crashes in 1 round.
+
+    Round 2
+      node  value  knows crashed  was told of  waste  deadline  decision
+      A     1      C, D, E, F     C, D, E, F   3      -1        5 in round 1
+      B     1      C, D, E, F     C, D, E, F   3      -1        1 in round 2
+      Discovered by at least one survivor: 4 crashes in 2 rounds.
+
+    With 4 crashes, the limit of 1 is broken, and agreement isn't promised.
+    The survivors decide different values.
+
+    """
+}
+
+test "a round with no survivor has no rows, and discovers nothing" {
+  expect story("limit 0\nA starts with 1\nA crashes in round 1 reaching A") == """
+    1 node, and a limit of 0 crashes.
+
+    Start
+      node  value  knows crashed  was told of  waste  deadline  decision
+      A     1      -              -            0      1         -
+
+    Round 1
+      A crashes, reaching A.
+      node  value  knows crashed  was told of  waste  deadline  decision
+      Discovered by at least one survivor: 0 crashes in 1 round.
+
+    With 1 crash, the limit of 0 is broken, and agreement isn't promised.
+    Nobody survives.
+
+    """
+}
+
+test "columns line up under long names, wide letters and combining accents" {
+  schedule = """
+    limit 0
+    関孝和 starts with 9223372036854775807
+    Go\u{308}del starts with -3
+    de-la-Vallée-Poussin starts with 0
+    """
+  expect story(schedule).split_text("\n\n").get(1) == """
+    Start
+      node                  value                knows crashed  was told of  waste  deadline  decision
+      関孝和                9223372036854775807  -              -            0      1         -
+      Go\u{308}del                 -3                   -              -            0      1         -
+      de-la-Vallée-Poussin  0                    -              -            0      1         -
+    """
+}
