@@ -1,0 +1,167 @@
+// Compares the whole report with a plain model's, on random schedules. The model is written from
+// README.md, and shares no logic with the nodes, the network or the report.
+import random
+import ./cluster
+import ./report
+import ./samples { name_widths, random_schedule }
+import ./schedule { Member, Schedule }
+
+// A live node after a round. Crashes are listed by name, in the order of the nodes.
+data Row {
+  id: Int,
+  value: Int,
+  knows: List<Text> = [],
+  told: List<Text> = [],
+  waste: Int = 0,
+  decision: (Int, Int)? = none,  // The value and the round.
+}
+
+fn names_where(schedule: Schedule, is_wanted: fn(Int, Text) -> Bool) -> List<Text> {
+  var names = List<Text>()
+  for id, member in schedule.members {
+    if is_wanted(id, member.name) { names.push(member.name) }
+  }
+
+  names
+}
+
+fn next_row(schedule: Schedule, rows: [Row], row: Row, round: Int) -> Row {
+  heard = rows.filter(sender => match schedule.members[sender.id].crash {
+    some(crash) => crash.round != round or crash.reaches.has(row.id)
+    none => true
+  })
+
+  value = heard.map(sender => sender.value).min() else panic("a node hears itself")
+  knows = names_where(schedule, (id, _) => heard.all(sender => sender.id != id))
+  told = names_where(schedule, (_, name) => heard.any(sender => sender.knows.has(name)))
+  waste = max(row.waste, max(knows.size - round, told.size - round + 1))
+  is_due = row.decision is none and round > schedule.limit - waste
+  decision = if is_due { some((value, round)) } else { row.decision }
+  Row { id: row.id, value, knows, told, waste, decision }
+}
+
+fn counted(count: Int, noun: Str, ending: Str) -> Text {
+  if count == 1 { "1 {noun}" } else { "{count} {noun}{ending}" }
+}
+
+fn listed(names: [Text], if_empty: Str) -> Text {
+  if names.is_empty() { if_empty } else { names.join(", ") }
+}
+
+fn width(cell: Str) -> Int {
+  cell.split_text(", ").map(part => (name_widths.get(part) else part.size) + 2).sum() - 2
+}
+
+fn printed_table(schedule: Schedule, rows: [Row]) -> Text {
+  var lines: List<List<Text>> = [
+    ["node", "value", "knows crashed", "was told of", "waste", "deadline", "decision"],
+  ]
+  for row in rows {
+    lines.push([
+      schedule.members[row.id].name,
+      "{row.value}",
+      listed(row.knows, "-"),
+      listed(row.told, "-"),
+      "{row.waste}",
+      "{schedule.limit + 1 - row.waste}",
+      if row.decision is some((value, round)) { "{value} in round {round}" } else { "-" },
+    ])
+  }
+
+  var out = ""
+  for cells in lines {
+    for column, cell in cells[..6] {
+      widest = lines.map(other => width(other[column])).max() else panic("there are headings")
+      out += "  " + cell + " ".repeat(widest - width(cell))
+    }
+
+    out += "  {cells[6]}\n"
+  }
+
+  out
+}
+
+fn printed_round(schedule: Schedule, rows: [Row], round: Int) -> Text {
+  var out = "\nRound {round}\n"
+  for member in schedule.members {
+    crash = member.crash else continue
+    listeners = listed(names_where(schedule, (id, _) => crash.reaches.has(id)), "nobody")
+    if crash.round == round { out += "  {member.name} crashes, reaching {listeners}.\n" }
+  }
+
+  known = names_where(schedule, (_, name) => rows.any(row => row.knows.has(name)))
+  tally = counted(known.size, "crash", "es") + " in " + counted(round, "round", "s")
+  out + printed_table(schedule, rows) + "  Discovered by at least one survivor: {tally}.\n"
+}
+
+fn printed_ending(schedule: Schedule, rows: [Row], round: Int) -> Text {
+  crashed = schedule.members.size - rows.size
+  if crashed <= schedule.limit {
+    return "Every survivor decides {rows[0].value} in round {round} "
+      + "(limit {schedule.limit} + 1 - waste {schedule.limit + 1 - round}).\n"
+      + "It is now common knowledge that some node started with {rows[0].value}:\n"
+      + "every survivor knows it, knows that every survivor knows it, and so on without end.\n"
+  }
+
+  crashes = counted(crashed, "crash", "es")
+  warning = "With {crashes}, the limit of {schedule.limit} is broken, and agreement isn't promised."
+  decisions = rows.filter_map(row => row.decision)
+  (value, when) = decisions.first() else return "{warning}\nNobody survives.\n"
+  if decisions.any(other => other.0 != value) {
+    "{warning}\nThe survivors decide different values.\n"
+  } else if decisions.any(other => other.1 != when) {
+    "{warning}\nThe survivors decide {value}, but in different rounds.\n"
+  } else {
+    "{warning}\nThe survivors happen to agree on {value} in round {when}.\n"
+  }
+}
+
+fn model_story(schedule: Schedule) -> Text {
+  size = schedule.members.size
+  var rows = List.filled_by(size, id => Row { id, value: schedule.members[id].value }), round = 0
+  var out =
+    counted(size, "node", "s") + ", and a limit of " + counted(schedule.limit, "crash", "es")
+  out += ".\n\nStart\n" + printed_table(schedule, rows)
+  while rows.any(row => row.decision is none) {
+    round += 1
+    alive = rows.filter(row => schedule.members[row.id].crash?.round != round)
+    rows = alive.map(row => next_row(schedule, rows, row, round))
+    out += printed_round(schedule, rows, round)
+  }
+
+  out += "\n"
+  for member in schedule.members {
+    late = member.crash?.round else continue
+    if late > round {
+      out += "The run ends before {member.name}'s crash in round {late}.\n"
+    }
+  }
+
+  out + printed_ending(schedule, rows, round)
+}
+
+fn checked_story(seed: i128) -> Text {
+  var rng = random.new(seed)
+  schedule = random_schedule(edit rng)
+  story = report.describe(schedule, cluster.run(schedule))
+  expect story == model_story(schedule)
+  story
+}
+
+test "the report matches the model's" (seed: u64) { _ = checked_story(seed) }
+
+test "the random schedules reach every kind of ending" {
+  stories = List.filled_by(500, seed => checked_story(seed))
+  endings = [
+    "waste 0)",
+    "waste 1)",
+    "waste 2)",
+    "waste 3)",
+    "The run ends before",
+    "Nobody survives",
+    "happen to agree",
+    "in different rounds",
+    "different values",
+  ]
+  for ending in endings { expect stories.any(story => story.contains(ending)) }
+}
