@@ -1,6 +1,6 @@
 // Checks the nodes against the definition of common knowledge, by listing every possible world of a
 // small cluster. The model shares no logic with the program, and knows nothing of waste or
-// deadlines.
+// deadlines. It doesn't use knowledge.stet either, so a slip in that definition can't fool it.
 //
 // A node's view is its starting value and all the views that have reached it. Two worlds are linked
 // if a node is alive in both with the same view. A fact is common knowledge in a world if it holds
@@ -139,6 +139,13 @@ test "survivors decide when a starting value becomes common knowledge, from thei
       expect not [0, 1].any(value => model.is_common(index, last - 1, value))
     }
   }
+}
+
+test "if the limit leaves one survivor, common knowledge can come a round before the decision" {
+  worlds = all_worlds(2, 1)
+  expect worlds[0].members.all(member => member.value == 0 and member.crash is none)
+  expect Model(worlds).is_common(0, round: 1, value: 0)
+  expect cluster.run(worlds[0]).size - 1 == 2
 }
 
 // There are 16 ways to start, and each of 4 nodes can crash in 3 rounds with 8 audiences.
