@@ -123,8 +123,6 @@ proof fn lead_falls_after_peak(world: Schedule, round: Int) {
     lead(world, last_peak(world, round) + 1) < true_waste(world, round)
   }
 
-  prove discovered(world, 0).size == 0
-
   if round > 0 { lead_falls_after_peak(world, round - 1) }
 }
 
@@ -134,7 +132,6 @@ proof fn clean_after_peak(world: Schedule, id: Int, round: Int) {
 
   lead_falls_after_peak(world, round)
   only_crashes_are_discovered(world, round)
-  prove is_alive(world, id, last_peak(world, round) + 1)
   discoveries_last(world, last_peak(world, round) + 1)
 }
 
@@ -189,10 +186,7 @@ proof fn view_is_remembered(world: Schedule, other: Schedule, id: Int, past: Int
   decreases round
   claim has_same_view(world, other, id, past)
 
-  if past < round {
-    prove gets_through(world, id, id, round)
-    view_is_remembered(world, other, id, past, round - 1)
-  }
+  if past < round { view_is_remembered(world, other, id, past, round - 1) }
 }
 
 proof fn view_shows_discoveries(world: Schedule, other: Schedule, id: Int, round: Int) {
@@ -201,22 +195,12 @@ proof fn view_shows_discoveries(world: Schedule, other: Schedule, id: Int, round
   claim every crashed in 0..world.members.size {
     if is_discovered(world, crashed, round) { is_discovered(other, crashed, round) }
   }
-
-  prove every witness in 0..world.members.size {
-    if is_alive(world, witness, round) {
-      gets_through(world, witness, id, round + 1)
-        and is_alive(other, witness, round)
-        and has_same_view(world, other, witness, round)
-    }
-  }
 }
 
 pub proof fn lead_is_at_most_waste(world: Schedule, past: Int, round: Int) {
   require 0 <= past <= round
   decreases round
   claim lead(world, past) <= true_waste(world, round)
-
-  prove discovered(world, 0).size == 0
 
   if past < round { lead_is_at_most_waste(world, past, round - 1) }
 }

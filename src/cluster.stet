@@ -74,6 +74,8 @@ pub fn run(schedule: Schedule) -> List<Snapshot> {
   while not all_decided(history[history.size - 1]) {
     // What the induction carries from each round to the next.
     invariant theorem.is_on_course(schedule, history.size - 1, history[history.size - 1])
+
+    // A node's value came to it along a chain of messages.
     invariant attained.hold_heard_values(schedule, history.size - 1, history[history.size - 1])
     invariant if is_within_limit(schedule, history.size - 1) {
       every past in 0..history.size - 1 { nobody_has_decided(history[past]) }

@@ -60,7 +60,7 @@ pub proof fn nothing_is_common_before(world: Schedule, last: Int) {
       every value: Int { not is_common_knowledge(world, now, value) }
     } by {
       postponed_is_slow(world, now, last)
-      postponed_follows(world, now)
+      postponed_follows(world, now)  // No survivor can tell that a crash was put off.
       no_more_crashes(world, last, world, now)
       unseen_change(world, postponed(world, now), now, value, nobody, 0)
       nothing_is_common_if_slow(postponed(world, now), now, value)
@@ -74,8 +74,6 @@ proof fn nothing_is_common_if_slow(world: Schedule, now: Int, value: Int) {
 
   bit = if value == 0 { 1 } else { 0 }
   values_can_change(world, now, value, bit, world.members.size)
-  surface = Depth { levels: 0 }
-  prove not is_known_to_depth(restarted(world, world.members.size, bit), now, value, surface.levels)
 }
 
 proof fn values_can_change(world: Schedule, now: Int, value: Int, bit: Int, count: Int) {
@@ -106,11 +104,11 @@ proof fn future_can_change(a: Schedule, b: Schedule, now: Int, value: Int, round
 
   steps = 2 * a.members.size
   crashes_can_be_undone(a, now, value, round + 1, steps)
-  crashes_can_be_undone(b, now, value, round + 1, steps)
+  crashes_can_be_undone(b, now, value, round + 1, steps)  // And the same for b.
   mended_is_slow(a, now, round + 1, steps)
-  mended_is_slow(b, now, round + 1, steps)
+  mended_is_slow(b, now, round + 1, steps)  // Both ends are slow.
   fully_mended_follows(a, b, now, round)
-  fully_mended_follows(b, a, now, round)
+  fully_mended_follows(b, a, now, round)  // Each follows the other, so they agree.
   future_can_change(mended(a, round + 1, steps), mended(b, round + 1, steps), now, value, now)
 }
 
@@ -122,14 +120,14 @@ proof fn one_node_can_change(a: Schedule, b: Schedule, now: Int, value: Int, rou
 
   quiet_a = silenced(a, round, odd)
   quiet_b = silenced(b, round, odd)
-  silenced_is_slow(a, now, round, odd)
+  silenced_is_slow(a, now, round, odd)  // This uses the room for one more crash.
   silenced_is_slow(b, now, round, odd)
   silenced_agrees(a, round, odd)
   silenced_agrees(b, round, odd)
   future_can_change(a, quiet_a, now, value, round)
-  future_can_change(b, quiet_b, now, value, round)
+  future_can_change(b, quiet_b, now, value, round)  // Each world leads to its quiet one.
   silenced_follows(a, b, now, round, odd)
-  silenced_follows(b, a, now, round, odd)
+  silenced_follows(b, a, now, round, odd)  // The quiet ones are one link apart, either way.
   unseen_change(quiet_a, quiet_b, now, value, odd, round)
   unseen_change(quiet_b, quiet_a, now, value, odd, round)
 }
@@ -149,8 +147,7 @@ proof fn crashes_can_be_undone(world: Schedule, now: Int, value: Int, round: Int
 
   done = steps - 1
   crashes_can_be_undone(world, now, value, round, done)
-  mended_is_slow(world, now, round, done)
-  mending_step_agrees(world, round, done)
+  mending_step_agrees(world, round, done)  // Each step affects just one node.
   one_node_can_change(
     mended(world, round, done),
     mended(world, round, steps),
@@ -209,8 +206,6 @@ proof fn views_match(
   require 0 <= round <= now, is_alive(a, id, round), not (id == odd and round == odd_round)
   decreases round
   claim has_same_view(a, b, id, round)
-
-  prove receives_alike(a, b, id, round)
 
   if round == 0 { return }
   prove every from in 0..a.members.size {

@@ -120,17 +120,11 @@ fn Draft.finish(self) -> Schedule {
 
   var members = @members
   for done, crash in @crashes {
-    invariant members.size == @members.size
     invariant every id, member in members {
       member.name == @members[id].name and member.value == @members[id].value
     }
 
     invariant crash_as_written(members, @crashes[..done], @members)
-    invariant every member in members {
-      if member.crash is some(added) {
-        every id in added.reaches { 0 <= id < members.size }
-      }
-    }
 
     edit member = members[@id_of(crash.line, crash.name)]
     if member.crash is not none {
