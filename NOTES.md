@@ -10,12 +10,16 @@ While no more nodes have crashed than the limit:
 1. All survivors decide, and they decide the same value.
 2. They decide in exactly the same round, and nobody decides before it.
 3. That round is the limit plus one, less the most that discovered crashes ever outran the rounds.
+   It's every survivor's deadline by then.
+4. In that round it's common knowledge that some node started with the decided value. If the limit
+   leaves two survivors, that isn't common knowledge of any value sooner.
 
 However many crash:
 
-4. Nobody decides later than the limit plus one.
-5. A decided value is one that some node started with.
-6. A node reasons only from the messages that reached it, and never takes a live node for crashed.
+5. Nobody decides later than the limit plus one.
+6. A decided value is one that some node started with.
+7. A node reasons only from the messages that reached it, and never takes a live node for crashed.
+8. No input makes the command panic.
 
 ## Other rules
 - A run ends as soon as every live node has decided. A crash that's scheduled later never happens,
@@ -25,5 +29,6 @@ However many crash:
   may then jump into the past, even below round 1, and the node decides at once.
 - The deadline starts at the limit plus one even if the limit leaves only one node, where a round
   fewer could do.
-- Names are compared exactly, and can't be `nobody` or `-`, or hold control characters.
+- Names are compared exactly, and can't be `nobody` or `-`, or hold control characters or marks that
+  change the direction of text.
 - A comma in a schedule counts as a space.

@@ -75,7 +75,8 @@ In every round it sends everyone its value and the crashes that it knows of. The
 The idea is from Dwork and Moses, *Knowledge and Common Knowledge in a Byzantine Environment: Crash
 Failures* (1990). Keeping the survivors' values apart costs one newly discovered crash in every
 round, so each crash beyond that is wasted. The rules are in src/node.stet, the network in
-src/cluster.stet, and the argument in src/theorem.stet.
+src/cluster.stet, and the argument in src/theorem.stet. src/attained.stet shows why the decision is
+common knowledge, and src/no_sooner.stet why it couldn't have been earlier.
 
 ## What's proved, and what's tested
 
@@ -84,16 +85,36 @@ src/cluster.stet, and the argument in src/theorem.stet.
 - If no more nodes have crashed than the limit when the run ends, there are survivors, and they all
   decide the same value in the same round. Nobody decides before it.
 - That round is exactly limit + 1 − waste, where the waste is worked out from the schedule itself.
+  Each survivor ends with that same waste, so its last deadline is the round in which it decides.
+- In that round, it's common knowledge that some node started with the decided value.
+- In no earlier round is that common knowledge of any value, as long as the limit leaves two
+  survivors (and there are fewer than 2³² nodes). If it leaves just one, it can come sooner.
 - However many crash, every survivor has decided by round limit + 1, on a value that some node
   started with.
 - A node begins with just its own value and the limit, and its state after a round follows from its
   earlier state and the messages that reached it. It never takes a live node for crashed.
 
-**Only tested:**
-- That the decision really is common knowledge. A test lists every world with values 0 and 1 for
-  eight small clusters, up to 4 nodes with a limit of 2 and 5 nodes with a limit of 1, and applies
-  the definition. It also finds that no starting value is common knowledge a round sooner, as long
-  as the limit leaves two survivors.
-- Reading the schedule, printing the run, and the exit codes.
+Common knowledge is defined in src/knowledge.stet, without the nodes' rules. A survivor knows a fact
+if it holds under every schedule that the survivor couldn't tell from the real one, even if every
+message had carried all that its sender had seen. Those schedules have the same number of nodes and
+the same limit, and keep to it.
 
-Indexes and arithmetic that the compiler can't prove safe are checked as the program runs.
+**Proved** of the command:
+- No input makes it panic, though a large one can run it out of memory.
+- Whenever it closes with "Every survivor decides", the value, round and waste that go into those
+  sentences make the sum right, and the common knowledge real. Their wording is only tested.
+- Once the lines have been read, the schedule has just their limit, names and values. Each crash
+  goes to the node that its line names, with that round and those listeners, and no other node
+  crashes. Reading the words and numbers of a line is only tested.
+
+**Only tested:**
+- Reading the text. Random schedules are written in many layouts and read back, and each kind of
+  mistake is checked for its message.
+- The tables, and the rest of the report. Whole reports are compared with a plain model's on random
+  schedules, within the limit and past it, with names that are long or not ASCII. Each example's
+  output is beside it in examples/, and is checked in full.
+- The exit codes.
+
+As a check on the definition, a test also works out common knowledge in its own way. It lists every
+world with values 0 and 1 for eight small clusters, up to 4 nodes with a limit of 2 and 5 nodes with
+a limit of 1.
