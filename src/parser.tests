@@ -66,6 +66,17 @@ test "a schedule reads back as it was written, in any layout" (seed: u64) {
   expect parse(text) == schedule
 }
 
+test "two nodes can't have one name in different spellings" {
+  twin = each("Gödel\u{200b}", "\u{feff}Gödel", "Gödel\u{a0}", "Go\u{308}del")
+  expect complaint("limit 0\nGödel starts with 1\n{twin} starts with 2")
+    == "line 3: {twin.trim_suffix("\u{a0}")} starts twice"
+}
+
+test "a name can't look like nobody, a dash or a blank" {
+  name = each("nobody\u{200b}", "-\u{ad}", "\u{200b}")
+  expect complaint(pair + "{name} starts with 1") == "line 4: a node can't be called '{name}'"
+}
+
 test "a schedule needs nodes, and a limit that leaves a survivor" {
   expect parse("") fails :no_nodes
   expect parse("Ada starts with 7") fails :no_limit
