@@ -1,4 +1,5 @@
 import random { Rng }
+import unicode
 import ./samples { pick, random_schedule }
 
 const pair = "limit 1\nAda starts with 7\nBob starts with 2\n"
@@ -49,6 +50,25 @@ fn sentences(edit rng: Rng, schedule: Schedule) -> List<Text> {
   lines
 }
 
+// Any character that has the Unicode property.
+fn char_with(edit rng: Rng, property: Str) -> Char {
+  bounds = unicode.property_ranges(property) else panic("Unicode has the property")
+  at = 2 * rng.below(bounds.size / 2)
+  code = bounds[at] + rng.below(bounds[at + 1] - bounds[at] + 1)
+  Char.of(u32(code)) else panic("the property has no surrogates")
+}
+
+// Another spelling that a reader can't tell from this one.
+fn respelled(edit rng: Rng, name: Str) -> Text {
+  var chars = pick(edit rng, [unicode.nfc(name), unicode.nfd(name)]).char_list()
+  for _ in 0..rng.below(3) {
+    invisible = char_with(edit rng, "Default_Ignorable_Code_Point")
+    if not invisible.is_unsafe_to_print() { chars.insert(rng.below(chars.size + 1), invisible) }
+  }
+
+  chars.map(c => "{c}").join("")
+}
+
 test "a schedule reads back as it was written, in any layout" (seed: u64) {
   var rng = random.new(seed)
   schedule = random_schedule(edit rng)
@@ -59,11 +79,35 @@ test "a schedule reads back as it was written, in any layout" (seed: u64) {
     }
 
     text += pick(edit rng, ["", "  ", "\t"])
-    text += sentence.replace(" ", pick(edit rng, [" ", "   ", "\t"]))
+    space = char_with(edit rng, "Space_Separator")
+    text += sentence.replace(" ", pick(edit rng, [" ", "   ", "\t", "{space}", "{space} "]))
     text += pick(edit rng, ["", " ", ",", "#Ada", " # Ada # Adam"])
   }
 
   expect parse(text) == schedule
+}
+
+test "a crash finds its nodes in any spelling, and they keep their own" (seed: u64) {
+  var rng = random.new(seed)
+  var schedule = random_schedule(edit rng)
+  crashes = sentences(edit rng, schedule).filter(line => line.contains(" crashes in "))
+  for edit member in schedule.members { member.name = respelled(edit rng, member.name) }
+  others = sentences(edit rng, schedule).filter(line => not line.contains(" crashes in "))
+  expect parse((crashes + others).join("\n")) == schedule
+}
+
+test "no spelling lets a node pass for another, or for no node at all" (seed: u64) {
+  var rng = random.new(seed)
+  schedule = random_schedule(edit rng)
+  lines = sentences(edit rng, schedule)
+  text = lines.join("\n")
+  for member in schedule.members {
+    twin = respelled(edit rng, member.name)
+    expect complaint("{text}\n{twin} starts with 0") == "line {lines.size + 1}: {twin} starts twice"
+  }
+
+  name = respelled(edit rng, pick(edit rng, ["nobody", "-", "\u{200b}"]))
+  expect complaint(pair + "{name} starts with 0") == "line 4: a node can't be called '{name}'"
 }
 
 test "two nodes can't have one name in different spellings" {
