@@ -29,6 +29,9 @@ However many crash:
   may then jump into the past, even below round 1, and the node decides at once.
 - The deadline starts at the limit plus one even if the limit leaves only one node, where a round
   fewer could do.
-- Names are compared exactly, and can't be `nobody` or `-`, or hold control characters or marks that
-  change the direction of text.
-- A comma in a schedule counts as a space.
+- Two spellings are one name if they differ only in invisible characters, or in whether an accent is
+  typed apart from its letter. Case counts, and so does the alphabet: Latin A isn't Greek Α. A name
+  is printed as its `starts with` line has it.
+- A name can't be `nobody`, `-` or wholly invisible, or hold control characters or marks that change
+  the direction of text.
+- A comma in a schedule counts as a space, and so does any of Unicode's, such as a no-break space.

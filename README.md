@@ -105,7 +105,8 @@ the same limit, and keep to it.
   sentences make the sum right, and the common knowledge real. Their wording is only tested.
 - Once the lines have been read, the schedule has just their limit, names and values. Each crash
   goes to the node that its line names, with that round and those listeners, and no other node
-  crashes. Reading the words and numbers of a line is only tested.
+  crashes. Reading the words and numbers of a line is only tested, and so is which spellings count
+  as one name.
 
 **Only tested:**
 - Reading the text. Random schedules are written in many layouts and read back, and each kind of

@@ -1,6 +1,19 @@
 // Reads a schedule from its text. README.md describes the format.
+import unicode
 import ./node { NodeId }
 import ./schedule { Crash, Member, Round, Schedule }
+
+// A name as a reader sees it. Names are compared only in this form, and printed as they're written.
+type Look = distinct Text
+
+fn look_of(name: Str) -> Look {
+  var visible = ""
+  for c in name.chars {
+    if not unicode.is_default_ignorable(c) { visible.push_char(c) }
+  }
+
+  Look(unicode.nfc(visible))
+}
 
 pub type Mistake = no_nodes | no_limit | on_line(Int, Text)
 
@@ -19,11 +32,15 @@ Mistake is Shown {
 type Draft {
   limit: LimitLine? = none,
   members: List<Member> = [],
-  ids: Map<Text, NodeId> = Map(),
+  ids: Map<Look, NodeId> = Map(),
   crashes: List<CrashLine> = [],
 }
-  claim every name, id in @ids { 0 <= id < @members.size and @members[id].name == name }
-  claim every id, member in @members { @ids.get(member.name) == id and member.crash is none }
+  claim every look, id in @ids {
+    0 <= id < @members.size and look_of(@members[id].name) == look
+  }
+  claim every id, member in @members {
+    @ids.get(look_of(member.name)) == id and member.crash is none
+  }
 
 type LimitLine { line: Int, count: Int }
 type CrashLine { line: Int, name: Text, round: Round, listeners: List<Text> }
@@ -33,7 +50,7 @@ pub fn parse(text: Str) -> Schedule {
   for index, line in text.trim_prefix("\u{feff}").lines() {
     (statement, _) = line.cut('#')
     spaced = statement.replace(",", " ")
-    draft.add_line(index + 1, spaced.words().list())
+    draft.add_line(index + 1, unicode.words(spaced))
   }
 
   draft.finish()
@@ -51,9 +68,10 @@ fn Draft.add_line(edit self, line: Int, words: [Str]) {
         fail Mistake.on_line(line, "a node can't be called '{name}'")
       }
 
-      if @ids.has(name) { fail Mistake.on_line(line, "{name} starts twice") }
+      look = look_of(name)
+      if @ids.has(look) { fail Mistake.on_line(line, "{name} starts twice") }
       @members.push(Member { name, value: number(line, value) })
-      @ids[name] = @members.size - 1
+      @ids[look] = @members.size - 1
     }
     [name, "crashes", "in", "round", digits, "reaching", _, ..] => {
       round = Round.of(number(line, digits)) else fail Mistake.on_line(line, "rounds start at 1")
@@ -74,7 +92,11 @@ fn example_like(words: [Str]) -> Text {
 }
 
 fn is_name(word: Str) -> Bool {
-  word != "nobody" and word != "-" and not word.chars.any(c => c.is_unsafe_to_print())
+  look = look_of(word)
+  look != "nobody"
+    and look != "-"
+    and look != ""
+    and not word.chars.any(c => c.is_unsafe_to_print())
 }
 
 fn number(line: Int, word: Str) -> Int {
@@ -83,10 +105,12 @@ fn number(line: Int, word: Str) -> Int {
 
 // The member crashes as the line says: in that round, and reaching just the nodes that it names.
 spec fn CrashLine.describes(self, member: Member, members: [Member]) -> Bool {
-  member.name == @name
+  look_of(member.name) == look_of(@name)
     and member.crash is some(crash)
     and crash.round == @round
-    and every id in 0..members.size { crash.reaches.has(id) == @listeners.has(members[id].name) }
+    and every id in 0..members.size {
+      crash.reaches.has(id) == any name in @listeners { look_of(name) == look_of(members[id].name) }
+    }
 }
 
 spec fn crash_as_written(members: [Member], lines: [CrashLine], named: [Member]) -> Bool {
@@ -140,8 +164,8 @@ fn Draft.finish(self) -> Schedule {
 
 fn Draft.id_of(self, line: Int, name: Str) -> NodeId {
   claim if succeeds {
-    0 <= result < @members.size and @members[result].name == name
+    0 <= result < @members.size and look_of(@members[result].name) == look_of(name)
   }
 
-  @ids.get(name) else fail Mistake.on_line(line, "no node is called '{name}'")
+  @ids.get(look_of(name)) else fail Mistake.on_line(line, "no node is called '{name}'")
 }

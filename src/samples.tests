@@ -12,7 +12,7 @@ pub const name_widths: Map<Text, Int> = Map.of_pairs([
   ("Nobody", 6),
   ("-7", 2),
   ("Gödel", 5),
-  ("Go\u{308}del", 5),
+  ("Erdo\u{30b}s", 5),
   ("関孝和", 6),
   ("Charles-Jean-de-la-Vallée-Poussin", 33),
 ])
