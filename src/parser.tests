@@ -159,6 +159,11 @@ test "blank lines and comments count towards a mistake's line" {
     == "line 7: the limit is given twice"
 }
 
+test "a comment doesn't swallow the crash on the next line" {
+  crash = "Bob crashes in round 1 reaching nobody"
+  expect parse(pair + "# Now Bob." + each("\r", "\u{2028}") + crash) == parse(pair + crash)
+}
+
 test "a crash has to say whom it reaches" {
   expect complaint(pair + "Ada crashes in round 1" + each("", " reaching"))
     == "line 4: expected a line such as 'Bob crashes in round 1 reaching Ada, Cy'"
