@@ -4,6 +4,18 @@ import ./samples { pick, random_schedule }
 
 const pair = "limit 1\nAda starts with 7\nBob starts with 2\n"
 
+// Every way to force a new line, from Unicode's Annex 14.
+const line_ends: List<Text> = [
+  "\n",
+  "\r\n",
+  "\r",
+  "\u{b}",
+  "\u{c}",
+  "\u{85}",
+  "\u{2028}",
+  "\u{2029}",
+]
+
 const every_part = """
   # Lines may come in any order.
   Gödel crashes in round 2 reaching Ada,Bob, Ada
@@ -75,7 +87,8 @@ test "a schedule reads back as it was written, in any layout" (seed: u64) {
   var text = ""
   for sentence in sentences(edit rng, schedule) {
     if not text.is_empty() {
-      text += pick(edit rng, ["\n", "\r\n", "\n\n", "\n# limit 0\n"])
+      gap = pick(edit rng, ["\n", "\n\n", "\n# limit 0\n"])
+      text += gap.replace("\n", pick(edit rng, line_ends))
     }
 
     text += pick(edit rng, ["", "  ", "\t"])
@@ -157,6 +170,11 @@ test "a mistake is reported with its line" {
 test "blank lines and comments count towards a mistake's line" {
   expect complaint("\n# A comment.\r\n\r\n" + pair + "limit 1")
     == "line 7: the limit is given twice"
+}
+
+test "each kind of line end counts as one line" {
+  text = "\n# A comment.\n" + pair + "limit 1"
+  expect complaint(text.replace("\n", each(line_ends))) == "line 6: the limit is given twice"
 }
 
 test "a comment doesn't swallow the crash on the next line" {
