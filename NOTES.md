@@ -35,3 +35,4 @@ However many crash:
 - A name can't be `nobody`, `-` or wholly invisible, or hold control characters or marks that change
   the direction of text.
 - A comma in a schedule counts as a space, and so does any of Unicode's, such as a no-break space.
+- A line, and its comment, ends at any of Unicode's line ends, such as a bare carriage return.

@@ -47,13 +47,18 @@ type CrashLine { line: Int, name: Text, round: Round, listeners: List<Text> }
 
 pub fn parse(text: Str) -> Schedule {
   var draft = Draft {}
-  for index, line in text.trim_prefix("\u{feff}").lines() {
+  plain = text.trim_prefix("\u{feff}").replace("\r\n", "\n")
+  for index, line in unicode.split_where(plain, is_line_end) {
     (statement, _) = line.cut('#')
     spaced = statement.replace(",", " ")
     draft.add_line(index + 1, unicode.words(spaced))
   }
 
   draft.finish()
+}
+
+fn is_line_end(c: Char) -> Bool {
+  c is '\n' | '\r' | '\u{b}' | '\u{c}' | '\u{85}' | '\u{2028}' | '\u{2029}'
 }
 
 fn Draft.add_line(edit self, line: Int, words: [Str]) {
