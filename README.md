@@ -82,6 +82,7 @@ common knowledge, and src/no_sooner.stet why it couldn't have been earlier.
 
 **Proved** of the simulated run, for any number of nodes, any values and any schedule (the claims on
 `run` in src/cluster.stet):
+- The run ends as soon as no live node is undecided, so a later crash can't count against the limit.
 - If no more nodes have crashed than the limit when the run ends, there are survivors, and they all
   decide the same value in the same round. Nobody decides before it.
 - That round is exactly limit + 1 − waste, where the waste is worked out from the schedule itself.

@@ -17,6 +17,12 @@ pub type Snapshot = List<Node?>
 pub fn run(schedule: Schedule) -> List<Snapshot> {
   claim terminates
 
+  // It plays no round that isn't needed. Otherwise a crash after the decision could break the
+  // limit, and so excuse it from the promises below.
+  claim every round in 0..result.size - 1 {
+    any slot in result[round] { slot is some(node) and node.decision is none }
+  }
+
   // Within the limit, there are survivors, and they all decide one value in the last round, which
   // is limit + 1 - waste. Nobody decides before it, not even a node that goes on to crash.
   claim if is_within_limit(schedule, result.size - 1) {
