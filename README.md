@@ -104,6 +104,7 @@ the same limit, and keep to it.
 - No input makes it panic, though a large one can run it out of memory.
 - Whenever it closes with "Every survivor decides", the value, round and waste that go into those
   sentences make the sum right, and the common knowledge real. Their wording is only tested.
+- It warns that the limit is broken only if it is. What it then says of the survivors is only tested.
 - Once the lines have been read, the schedule has just their limit, names and values. Each crash
   goes to the node that its line names, with that round and those listeners, and no other node
   crashes. Reading the words and numbers of a line is only tested, and so is which spellings count

@@ -98,10 +98,8 @@ fn verdict(schedule: Schedule, last_round: Int, nodes: [Node?]) -> Text {
 
   alive = survivors(nodes)
   decisions = Set.of(alive.filter_map(node => node.decision)).keys()
-  crashed = schedule.crashes_by(last_round)
-  if crashed > schedule.limit {
-    return "With {crashes(crashed)}, the limit of {schedule.limit} is broken, "
-      + "and agreement isn't promised.\n{outcome_past_limit(decisions)}\n"
+  if schedule.crashes_by(last_round) > schedule.limit {
+    return "{warning(schedule, last_round)}\n{outcome_past_limit(decisions)}\n"
   }
 
   [decision] = decisions else never
@@ -121,6 +119,14 @@ fn announce(schedule: Schedule, decision: Decision, waste: Int) -> Text {
     every survivor knows it, knows that every survivor knows it, and so on without end.
 
     """
+}
+
+fn warning(schedule: Schedule, last_round: Int) -> Text {
+  // A run that keeps to the limit may never be told that it broke it.
+  proved require not is_within_limit(schedule, last_round)
+
+  count = crashes(schedule.crashes_by(last_round))
+  "With {count}, the limit of {schedule.limit} is broken, and agreement isn't promised."
 }
 
 fn outcome_past_limit(different: [Decision]) -> Text {
