@@ -56,6 +56,7 @@ After a table of the start, it prints:
 Lines come in any order, and `#` starts a comment. A name is one word, a value is a whole number,
 and the limit is less than the number of nodes. The exit code is 0 for a run that was printed, 1 for
 a mistake in the schedule, 2 for a wrong option or an unreadable file, and 3 if output was lost.
+If the reader of a pipe stops early, as `head` does, it ends quietly with 141.
 
 There's no cap on a cluster's size, but the whole run is held in memory. With a crash in every
 round, 100 nodes take a tenth of a second, and 300 take some 5 seconds and 500 MB.

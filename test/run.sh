@@ -31,3 +31,9 @@ if [ -w /dev/full ]; then
   "$PROGRAM" < schedule.txt > /dev/full 2> err || code=$?
   [ "$code" -eq 3 ] || { echo "lost output gave exit code $code"; exit 1; }
 fi
+
+# A reader that stops early isn't a failure to complain of. This report is far larger than a pipe.
+schedule 80 1 > schedule.txt
+echo 0 > code
+{ "$PROGRAM" schedule.txt 2> err || echo $? > code; } | head -1 > out
+[ "$(cat code)" -eq 141 ] && [ ! -s err ] || { echo "a closed pipe gave $(cat code err)"; exit 1; }
