@@ -59,7 +59,8 @@ a mistake in the schedule, 2 for a wrong option or an unreadable file, and 3 if 
 If the reader of a pipe stops early, as `head` does, it ends quietly with 141.
 
 There's no cap on a cluster's size, but the whole run is held in memory. With a crash in every
-round, 100 nodes take a tenth of a second, and 300 take some 5 seconds and 500 MB.
+round, 100 nodes take a fifth of a second, 300 take 5 to 10 seconds and 500 MB, and 400 take half a
+minute and over 1 GB.
 
 ## What each node does
 
@@ -106,14 +107,14 @@ the same limit, and keep to it.
 - Whenever it closes with "Every survivor decides", the value, round and waste that go into those
   sentences make the sum right, and the common knowledge real. Their wording is only tested.
 - It warns that the limit is broken only if it is. What it then says of the survivors is only tested.
-- Once the lines have been read, the schedule has just their limit, names and values. Each crash
-  goes to the node that its line names, with that round and those listeners, and no other node
-  crashes. Reading the words and numbers of a line is only tested, and so is which spellings count
-  as one name.
+- If the lines that it has read are accepted, the schedule has just their limit, names and values.
+  Each crash goes to the node that its line names, with that round and those listeners, and no other
+  node crashes.
 
 **Only tested:**
-- Reading the text. Random schedules are written in many layouts and read back, and each kind of
-  mistake is checked for its message.
+- Reading the text: its lines, words and numbers, which spellings count as one name, and that a good
+  schedule is accepted. Random schedules are written in many layouts and spellings and read back,
+  and each kind of mistake is checked for its message.
 - The tables, and the rest of the report. Whole reports are compared with a plain model's on random
   schedules, within the limit and past it, with names that are long or not ASCII. Each example's
   output is beside it in examples/, and is checked in full.
