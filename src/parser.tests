@@ -106,7 +106,13 @@ test "a crash finds its nodes in any spelling, and they keep their own" (seed: u
   crashes = sentences(edit rng, schedule).filter(line => line.contains(" crashes in "))
   for edit member in schedule.members { member.name = respelled(edit rng, member.name) }
   others = sentences(edit rng, schedule).filter(line => not line.contains(" crashes in "))
-  expect parse((crashes + others).join("\n")) == schedule
+
+  // The first line is left blank, since U+FEFF there would be a byte order mark.
+  expect parse("\n" + (crashes + others).join("\n")) == schedule
+}
+
+test "a byte order mark isn't part of the first name" {
+  expect parse("\u{feff}Ada starts with 1\nlimit 0").members[0].name == "Ada"
 }
 
 test "no spelling lets a node pass for another, or for no node at all" (seed: u64) {
