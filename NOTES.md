@@ -1,17 +1,7 @@
 # Notes
 
 ## Open questions
-- What should happen when more nodes crash than the declared limit? The spec promises nothing then.
-  The run is played anyway, and ends with a warning, since seeing the promise break is a good lesson.
-- May the limit equal the number of nodes? It's refused, since there might be nobody left to decide.
-- If the limit leaves just one survivor, should the nodes decide a round sooner? With 2 nodes, a
-  limit of 1 and no crash, they decide in round 2, though the value is common knowledge in round 1.
-  The deadline starts at the limit plus one for every cluster, which keeps to one formula. The
-  alternative is to start it at the limit in this case, and explain the exception in the report.
-- Does it need to run clusters of many hundreds? Any size is accepted, and with a crash in every
-  round, twice the nodes take some 16 times as long and 8 times the memory, until that runs out.
-  The alternatives are to refuse large clusters, or to print each round as it's played, which
-  would save the memory but not the time.
+None.
 
 ## Rules that must always hold
 While no more nodes have crashed than the limit:
@@ -30,7 +20,17 @@ However many crash:
 8. A run ends as soon as every live node has decided.
 9. No input makes the command panic.
 
+With `--depth` and `--why`:
+
+10. Every chain is genuine: each schedule keeps to the limit, each named node is alive in both of its
+    schedules and can't tell them apart, and nobody starts with the decided value in the last.
+11. A printed depth is the true one. The chain for that round has exactly one step more, and
+    "without end" appears only for common knowledge.
+
 ## Other rules
+- A run past the limit is played anyway, and ends with a warning.
+- The deadline starts at the limit plus one, even if the limit leaves just one survivor. `--depth`
+  and `--why` then show common knowledge when it really comes, which can be before the decision.
 - A crash that's scheduled after the run has ended never happens, doesn't count against the limit,
   and is mentioned at the end.
 - A node that crashes in a round receives nothing and decides nothing in that round.
@@ -43,3 +43,13 @@ However many crash:
   the direction of text.
 - A comma in a schedule counts as a space, and so does any of Unicode's, such as a no-break space.
 - A line, and its comment, ends at any of Unicode's line ends, such as a bare carriage return.
+- `--depth` and `--why` answer within 10 seconds. They refuse a run that breaks the limit, even if it
+  does so only after the round that's asked about.
+- A wrong command line, such as both options or a ROUND that isn't a number, is reported before a
+  mistake in the schedule. The other refusals come after it.
+- A chain's schedules list the limit, the starts and then the crashes, in the nodes' order. They
+  leave out crashes after ROUND, and listeners that don't outlive the round of the crash.
+- In a chain, a node starts with the decided value V or its real one. One that really has V may have
+  V + 1 instead, or V − 1 if that wouldn't fit.
+- Of the steps that keep a chain shortest, it takes one with the fewest marks, and then the earliest
+  named node. A crash that has gone counts as a mark. The same input always gives the same chain.
