@@ -20,3 +20,20 @@ pub fn NodeSet.union(self, other: NodeSet) -> NodeSet { NodeSet { bits: @bits | 
 pub fn NodeSet.intersection(self, other: NodeSet) -> NodeSet {
   NodeSet { bits: @bits & other.bits }
 }
+
+// A set of NodeSets.
+pub data Family { bits: u32 }
+
+pub const every_set = Family { bits: u32.max_value() }
+pub const nonempty_sets = Family { bits: u32.max_value() - 1 }
+
+pub fn Family.has(self, set: NodeSet) -> Bool { ((@bits >> set.bits) & 1) == 1 }
+
+pub fn Family.intersection(self, other: Family) -> Family { Family { bits: @bits & other.bits } }
+
+// The sets that are in the family once they've lost every node but those that are kept.
+pub fn Family.judged_by(self, kept: NodeSet) -> Family {
+  var bits: u32 = 0
+  for set in 0..node_set_count { bits |= ((@bits >> (set & kept.bits)) & 1) << set }
+  Family { bits }
+}
