@@ -21,6 +21,10 @@ pub fn NodeSet.intersection(self, other: NodeSet) -> NodeSet {
   NodeSet { bits: @bits & other.bits }
 }
 
+pub fn NodeSet.agrees_on(self, nodes: NodeSet, other: NodeSet) -> Bool {
+  @intersection(nodes) == other.intersection(nodes)
+}
+
 // A set of NodeSets.
 pub data Family { bits: u32 }
 

@@ -1,7 +1,8 @@
 // A pattern is who crashes up to some round, when, and reaching whom. It leaves out the starting
 // values and all that no survivor could notice, so a small cluster's patterns can be listed.
 import ./bit_sets { NodeSet, SmallId, max_nodes, node_set_count }
-import ./schedule { Schedule }
+import ./node { NodeId }
+import ./schedule { Crash, Member, Schedule }
 
 // The limit is less than the number of nodes, so a small cluster's run has ended by this round.
 pub type SmallRound = Int where 0 <= it <= max_nodes
@@ -67,6 +68,28 @@ pub fn Scope.pattern_of(self, schedule: Schedule) -> Pattern {
   }
 
   pattern
+}
+
+// The schedule, with this pattern's crashes in place of its own.
+pub fn Pattern.applied_to(self, schedule: Schedule) -> Schedule {
+  require schedule.members.size <= max_nodes
+
+  size = schedule.members.size
+  members =
+    List.filled_by(size, id => Member { ..schedule.members[id], crash: @fates[id].crash(size) })
+  Schedule { ..schedule, members }
+}
+
+fn Fate.crash(self, size: Int) -> Crash? {
+  require size <= max_nodes
+
+  if self == survivor { return none }
+  var reaches = Set<NodeId>()
+  for id in 0..size {
+    if @reaches.has(id) { reaches.add(id) }
+  }
+
+  Crash { round: @ends, reaches }
 }
 
 // The pattern keeps to the limit, and each crash reaches only nodes that outlive its round.
