@@ -30,6 +30,20 @@ pub fn shortest(real: Schedule, round: SmallRound, value: Int) -> List<Step>? {
   steps
 }
 
+// The live nodes that know, after the round, that some node started with the value.
+pub fn knowers(real: Schedule, round: SmallRound, value: Int) -> List<NodeId> {
+  require real.members.size <= max_nodes
+
+  pattern = Scope.of(real, round).pattern_of(real)
+  var ids = List<NodeId>()
+  for id in 0..real.members.size {
+    heard = view_of(pattern, id, round).origins().intersection(starters_of(real, value))
+    if pattern.survives(id, round) and not heard.is_empty() { ids.push(id) }
+  }
+
+  ids
+}
+
 // The schedule as a chain would write it, without what makes no difference by the end of the round.
 pub fn so_far(real: Schedule, round: SmallRound) -> Schedule {
   require real.members.size <= max_nodes

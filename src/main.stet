@@ -4,8 +4,10 @@ import cli
 import io
 import system
 import ./cluster
+import ./inquiry { Inquiry }
 import ./parser
 import ./report
+import ./schedule { Schedule }
 
 // Plays a crash schedule from FILE or standard input, and prints each node's knowledge, deadline
 // and decision in every round. A schedule has lines like these:
@@ -14,7 +16,10 @@ import ./report
 //     Ada starts with 7
 //     Bob starts with 2
 //     Bob crashes in round 1 reaching Ada
-data Options { file: cli.FileOrDash? }
+data Options {
+  file: cli.FileOrDash?,
+  depth: Bool,  // after the report, show how deeply the decided value is known in each round
+}
 
 Options is cli.Cli { file as "FILE" }
 
@@ -24,9 +29,14 @@ fn main() -> u8 {
   text = input.utf8() else return complain(1, "the schedule isn't UTF-8")
   schedule = parser.parse(text) catch mistake { return complain(1, "{mistake}") }
 
-  story = report.describe(schedule, cluster.run(schedule))
+  story = answer(options, schedule) catch refusal { return complain(2, "{refusal}") }
   io.with_stdout(add => add(story)) catch e { return complain(3, "output was lost: {e}") }
   0
+}
+
+fn answer(options: Options, schedule: Schedule) -> Text {
+  depths = if options.depth { "\n" + Inquiry(schedule).depth_table() } else { "" }
+  report.describe(schedule, cluster.run(schedule)) + depths
 }
 
 fn complain(exit_code: u8, message: Str) -> u8 {

@@ -88,3 +88,74 @@ test "bad input gets a message and an exit code" with scenarios {
     expect run_command("--wrong").exit_code == 2
   })
 }
+
+const two_nodes = "limit 1\nAda starts with 7\nBob starts with 5\n"
+const five_nodes = "limit 3\nAda starts with 7\nBob starts with 5\nCy starts with 1\nDee starts with 3\nEve starts with 9\n"
+
+// What --depth prints after the usual report and a blank line.
+fn depth_table(schedule: Str) -> Text {
+  outcome = run_command("--depth", input: schedule)
+  expect outcome.exit_code == 0 and outcome.stderr == ""
+  usual = run_command("", input: schedule).stdout
+  outcome.stdout.strip_prefix(usual + "\n") else panic("the report comes first")
+}
+
+fn refused(reason: Str) -> CommandResult {
+  CommandResult { exit_code: 2, stderr: "same-round: {reason}\n" }
+}
+
+test "--depth follows the report with a row for each round" with scenarios {
+  with_tool(() => {
+    rows = """
+      How deeply is it known that some node started with 3?
+        round  known by  depth
+        0      Dee       0
+        1      Ada       0
+        2      Ada, Bob  without end
+
+      """
+    expect run_command("--depth burst.txt") == CommandResult { stdout: "{burst_output}\n{rows}" }
+  })
+}
+
+test "with no crash, the depth grows in each round until it has no end" with scenarios {
+  set_time_limit(120s)
+  with_tool(() => {
+    expect depth_table(five_nodes) == """
+      How deeply is it known that some node started with 1?
+        round  known by                depth
+        0      Cy                      0
+        1      Ada, Bob, Cy, Dee, Eve  1
+        2      Ada, Bob, Cy, Dee, Eve  4
+        3      Ada, Bob, Cy, Dee, Eve  36
+        4      Ada, Bob, Cy, Dee, Eve  without end
+
+      """
+  })
+}
+
+test "if the limit leaves one survivor, --depth has no end before the decision" with scenarios {
+  with_tool(() => {
+    expect depth_table(two_nodes) == """
+      How deeply is it known that some node started with 5?
+        round  known by  depth
+        0      Bob       0
+        1      Ada, Bob  without end
+        2      Ada, Bob  without end
+
+      """
+  })
+}
+
+test "a large cluster, a broken limit and a mistake in the schedule get no answer" with scenarios {
+  option = "--depth"
+  with_tool(() => {
+    expect run_command(option, input: five_nodes + "Flo starts with 2")
+      == refused("knowledge is worked out for at most 5 nodes, and this schedule has 6")
+    expect run_command(option, input: too_many) == refused(
+      "this run breaks the limit of 1, and knowledge is defined only for runs that keep to it"
+    )
+    expect run_command(option, input: pair + "limit 1")
+      == CommandResult { exit_code: 1, stderr: "same-round: line 4: the limit is given twice\n" }
+  })
+}
