@@ -1,13 +1,14 @@
-// Says how deeply a run's decided value is known after each round.
+// Says how deeply a run's decided value is known after each round, and why no deeper.
 import unicode
 import ./bit_sets { max_nodes }
 import ./chains { Step }
 import ./cluster
 import ./node { NodeId }
 import ./patterns { SmallRound }
+import ./report { names }
 import ./schedule { Schedule }
 
-pub type Refusal = too_many_nodes(Int) | past_limit(Int)
+pub type Refusal = too_many_nodes(Int) | past_limit(Int) | no_such_round(Int)
 
 Refusal is Shown {
   fn text(self) -> Text {
@@ -15,6 +16,7 @@ Refusal is Shown {
       :too_many_nodes(size) =>
         "knowledge is worked out for at most {max_nodes} nodes, and this schedule has {size}"
       :past_limit(limit) => "this run breaks the limit of {limit}, and knowledge is defined only for runs that keep to it"
+      :no_such_round(last) => "--why needs a round from 0 to {last}, which is this run's last"
     }
   }
 }
@@ -47,6 +49,45 @@ pub fn Inquiry.depth_table(self) -> Text {
 
   "How deeply is it known that some node started with {@value}?\n"
     + indented(unicode.format_table(rows, []))
+}
+
+pub fn Inquiry.why(self, round: Int) -> Text {
+  if not (0 <= round <= @last) { fail Refusal.no_such_round(@last) }
+  fact = "that some node started with {@value}"
+  steps = @chain(round) else return "After round {round}, it is common knowledge {fact}.\n"
+
+  var previous = chains.so_far(@schedule, round)
+  var out = "After round {round}, it is known only to depth {steps.size - 1} {fact}.\n"
+  out += "\nThe real schedule so far:\n" + written(previous, previous)
+  for index, step in steps {
+    out += "\nStep {index + 1}: {@name(step.node)} can't tell that from:\n"
+    out += written(step.schedule, previous)
+    previous = step.schedule
+  }
+
+  out + "\nIn that schedule, no node started with {@value}.\n"
+}
+
+// The schedule in a form that can be run, with comments that mark how it differs from the previous.
+fn written(schedule: Schedule, previous: Schedule) -> Text {
+  var starts = "", crashes = ""
+  for id, member in schedule.members {
+    before = previous.members[id]
+    starts += marked("{member.name} starts with {member.value}", member.value != before.value)
+    if member.crash is some(crash) {
+      listeners = names(schedule, crash.reaches, if_empty: "nobody")
+      line = "{member.name} crashes in round {crash.round} reaching {listeners}"
+      crashes += marked(line, member.crash != before.crash)
+    } else if before.crash is not none {
+      crashes += "# {member.name} doesn't crash\n"
+    }
+  }
+
+  indented("limit {schedule.limit}\n{starts}{crashes}")
+}
+
+fn marked(line: Str, is_new: Bool) -> Text {
+  if is_new { "{line}  # changed\n" } else { "{line}\n" }
 }
 
 fn Inquiry.name(self, id: NodeId) -> Text { @schedule.members[id].name }

@@ -16,12 +16,19 @@ import ./schedule { Schedule }
 //     Ada starts with 7
 //     Bob starts with 2
 //     Bob crashes in round 1 reaching Ada
+//
+// --depth and --why are about the fact that some node started with the decided value. Its depth is
+// 0 if some live node doesn't know it, 1 if all know it but not all know that all do, and so on.
+// They need a run of at most 5 nodes that keeps to the limit, and round 0 is the start. For the
+// schedule above, --depth shows that only Bob knows it in round 0, and --why 0 shows a schedule
+// that Ada can't tell from that one, in which Bob starts with 3.
 data Options {
   file: cli.FileOrDash?,
   depth: Bool,  // after the report, show how deeply the decided value is known in each round
-}
+  why: Int?,    // instead of the report, show why it's known no deeper after ROUND
+} where not (depth and why is not none), "--depth and --why can't be used together"
 
-Options is cli.Cli { file as "FILE" }
+Options is cli.Cli { file as "FILE", why as "--why ROUND" }
 
 fn main() -> u8 {
   options = cli.read<Options>("same-round") catch e { return cli.report(e) }
@@ -35,6 +42,7 @@ fn main() -> u8 {
 }
 
 fn answer(options: Options, schedule: Schedule) -> Text {
+  if options.why is some(round) { return Inquiry(schedule).why(round) }
   depths = if options.depth { "\n" + Inquiry(schedule).depth_table() } else { "" }
   report.describe(schedule, cluster.run(schedule)) + depths
 }

@@ -148,7 +148,7 @@ test "if the limit leaves one survivor, --depth has no end before the decision" 
 }
 
 test "a large cluster, a broken limit and a mistake in the schedule get no answer" with scenarios {
-  option = "--depth"
+  option = each("--depth", "--why 0")
   with_tool(() => {
     expect run_command(option, input: five_nodes + "Flo starts with 2")
       == refused("knowledge is worked out for at most 5 nodes, and this schedule has 6")
@@ -157,5 +157,110 @@ test "a large cluster, a broken limit and a mistake in the schedule get no answe
     )
     expect run_command(option, input: pair + "limit 1")
       == CommandResult { exit_code: 1, stderr: "same-round: line 4: the limit is given twice\n" }
+  })
+}
+
+const trio: Str = embed "../examples/trio.txt"
+const trio_why: Str = embed "../examples/trio.why"
+
+test "--why prints a chain in place of the report" with scenarios {
+  with_tool(() => {
+    expect run_command("--why 1", input: trio) == CommandResult { stdout: trio_why }
+  })
+}
+
+test "a chain trims the real schedule, and marks crashes that change, come and go" with scenarios {
+  schedule = """
+    limit 2
+    Ada starts with 7
+    Bob starts with 5
+    Cy starts with 1
+    Dee starts with 3
+    Dee crashes in round 2 reaching Bob, Cy
+    Cy crashes in round 1 reaching Ada, Cy, Dee
+    Ada crashes in round 5 reaching nobody
+    """
+  chain_of_three = """
+    After round 2, it is known only to depth 2 that some node started with 1.
+
+    The real schedule so far:
+      limit 2
+      Ada starts with 7
+      Bob starts with 5
+      Cy starts with 1
+      Dee starts with 3
+      Cy crashes in round 1 reaching Ada, Dee
+      Dee crashes in round 2 reaching Bob
+
+    Step 1: Ada can't tell that from:
+      limit 2
+      Ada starts with 7
+      Bob starts with 5
+      Cy starts with 1
+      Dee starts with 3
+      Cy crashes in round 1 reaching Ada  # changed
+      Dee crashes in round 2 reaching Bob
+
+    Step 2: Bob can't tell that from:
+      limit 2
+      Ada starts with 7
+      Bob starts with 5
+      Cy starts with 1
+      Dee starts with 3
+      Ada crashes in round 2 reaching Bob  # changed
+      Cy crashes in round 1 reaching Ada
+      # Dee doesn't crash
+
+    Step 3: Dee can't tell that from:
+      limit 2
+      Ada starts with 7
+      Bob starts with 5
+      Cy starts with 2  # changed
+      Dee starts with 3
+      Ada crashes in round 2 reaching Bob
+      Cy crashes in round 1 reaching Ada
+
+    In that schedule, no node started with 1.
+
+    """
+  with_tool(() => {
+    expect run_command("--why 2", input: schedule) == CommandResult { stdout: chain_of_three }
+  })
+}
+
+test "where there's no chain, --why says that it's common knowledge" with scenarios {
+  round = each(1, 2)
+  with_tool(() => {
+    expect run_command("--why {round}", input: two_nodes) == CommandResult {
+      stdout: "After round {round}, it is common knowledge that some node started with 5.\n",
+    }
+  })
+}
+
+test "--why needs one of the run's rounds, and can't go with --depth" with scenarios {
+  with_tool(() => {
+    // Its limit would allow four rounds, but the run ends after two.
+    for round in [-1, 3, Int.max_value()] {
+      expect run_command("--why {round} burst.txt")
+        == refused("--why needs a round from 0 to 2, which is this run's last")
+    }
+
+    for words in [
+      "--why 1.5",
+      "--why one",
+      "--why 99999999999999999999",
+      "--why",
+      "--why 1 --depth",
+    ] {
+      outcome = run_command("burst.txt {words}")
+      expect outcome.exit_code == 2 and outcome.stdout == "" and outcome.stderr.contains("--why")
+    }
+  })
+}
+
+test "the help explains both options" with scenarios {
+  with_tool(() => {
+    help = run_command("--help").stdout
+    expect help.contains("--depth  ") and help.contains("--why ROUND  ")
   })
 }

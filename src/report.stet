@@ -141,7 +141,7 @@ fn outcome_past_limit(different: [Decision]) -> Text {
 
 fn survivors(nodes: [Node?]) -> List<Node> { nodes.filter_map(slot => slot) }
 
-fn names(schedule: Schedule, ids: Set<NodeId>, if_empty: Str) -> Text {
+pub fn names(schedule: Schedule, ids: Set<NodeId>, if_empty: Str) -> Text {
   proved require schedule.has_all(ids)
 
   if ids.is_empty() { return if_empty }
