@@ -1,7 +1,11 @@
 // Applies "everyone knows" to the fact that some node started with a value, over and over, in all
 // the worlds of an atlas at once.
-import ./bit_sets { Family, NodeSet, every_set, nonempty_sets }
-import ./views { Atlas }
+import ./bit_sets { Family, NodeSet, every_set, max_nodes, nonempty_sets }
+import ./knowledge { Depth, has_same_view, is_common_knowledge, is_known_to_depth, seems_possible }
+import ./patterns { crashes_match }
+import ./promises { crashed_by, is_alive, is_within_limit }
+import ./schedule { Schedule }
+import ./views { Atlas, View, alike_worlds_fit, view_of }
 
 // A pattern, by its place in an atlas, and the nodes that start with the value. It doesn't matter
 // what the others start with.
@@ -10,13 +14,79 @@ pub data World { place: Int, starters: NodeSet }
 // For each pattern of an atlas, the sets of starters with which something is true.
 pub type Fact = List<Family>
 
+// The schedule has the world's pattern, and at least its starters start with the value.
+pub spec fn World.stands_for(self, atlas: Atlas, schedule: Schedule, value: Int) -> Bool {
+  0 <= @place < atlas.patterns.size
+    and atlas.scope.matches(atlas.patterns[@place], schedule)
+    and schedule.limit == atlas.scope.limit
+    and every id in 0..max_nodes {
+      if @starters.has(id) {
+        id < schedule.members.size and schedule.members[id].value == value
+      }
+    }
+}
+
+// The fact is true at each of these places, whatever the nodes that the viewer hasn't seen start
+// with.
+pub spec fn is_known_in(view: View, places: [Int], fact: Fact, starters: NodeSet) -> Bool {
+  every place in places {
+    0 <= place < fact.size and fact[place].has(starters.intersection(view.origins()))
+  }
+}
+
+// `known` is the fact that every survivor knows `fact`.
+pub spec fn is_level_above(atlas: Atlas, known: Fact, fact: Fact) -> Bool {
+  known.size == atlas.patterns.size and fact.size == known.size and every place in 0..known.size {
+    every starters: NodeSet {
+      known[place].has(starters) == every view, places in atlas.alike {
+        if places.has(place) { is_known_in(view, places, fact, starters) }
+      }
+    }
+  }
+}
+
+pub spec fn are_levels(atlas: Atlas, levels: [Fact]) -> Bool {
+  levels.size >= 1
+    and (every level in levels { level.size == atlas.patterns.size })
+    and (every family in levels[0] { family == nonempty_sets })
+    and every at in 1..levels.size { is_level_above(atlas, levels[at], levels[at - 1]) }
+}
+
 // Level 0 is the fact itself, and each later level is that everyone knows the one before. They end
 // with the first that's false in the real world. There are none if it's common knowledge.
 pub fn until_false(atlas: Atlas, real: World) -> List<Fact>? {
+  proved require 0 <= real.place < atlas.patterns.size
+  claim if result is some(levels) {
+    are_levels(atlas, levels) and not levels[levels.size - 1][real.place].has(real.starters)
+  }
+
+  claim every schedule: Schedule {
+    every value: Int {
+      if real.stands_for(atlas, schedule, value) {
+        match result {
+          some(levels) => levels.size == 1
+            or is_known_to_depth(schedule, atlas.scope.round, value, levels.size - 2)
+          none => is_common_knowledge(schedule, atlas.scope.round, value)
+        }
+      }
+    }
+  }
+
   var levels: List<Fact> = [List.filled(atlas.patterns.size, nonempty_sets)]
+  proof level_0_is_sound(atlas, levels[0])
   while levels[levels.size - 1][real.place].has(real.starters) {
+    invariant are_levels(atlas, levels),
+      implies_depth(atlas, levels[levels.size - 1], levels.size - 1)
+    invariant levels.size == 1 or real.is_known_to_depth(atlas, levels.size - 2)
+
     next = everyone_knows(atlas, levels[levels.size - 1])
-    if next == levels[levels.size - 1] { return none }
+    if next == levels[levels.size - 1] {
+      proof known_is_true(atlas, next, levels.size - 1)
+      proof lasting_level_is_common(atlas, next, real)
+      return none
+    }
+
+    proof next_level_is_sound(atlas, next, levels[levels.size - 1], levels.size - 1)
     levels.push(next)
   }
 
@@ -24,15 +94,237 @@ pub fn until_false(atlas: Atlas, real: World) -> List<Fact>? {
 }
 
 fn everyone_knows(atlas: Atlas, fact: Fact) -> Fact {
+  proved require fact.size == atlas.patterns.size
+  claim is_level_above(atlas, result, fact)
+
   var known = List.filled(fact.size, every_set)
   for view, places in atlas.alike {
-    var in_all = every_set
-    for place in places { in_all = in_all.intersection(fact[place]) }
+    invariant known.size == fact.size
+    invariant every place in 0..known.size {
+      every starters: NodeSet {
+        known[place].has(starters) == every done, group in atlas.alike {
+          if not _rest.has(done) and group.has(place) { is_known_in(done, group, fact, starters) }
+        }
+      }
+    }
 
-    // More starters never make a level false, so the worst case is that there are none unseen.
-    knows = in_all.judged_by(view.origins())
-    for place in places { known[place] = known[place].intersection(knows) }
+    narrow(edit known, places, viewer_knows(view, places, fact))
   }
 
   known
+}
+
+fn viewer_knows(view: View, places: [Int], fact: Fact) -> Family {
+  proved require every place in places { 0 <= place < fact.size }
+  claim every starters: NodeSet {
+    result.has(starters) == is_known_in(view, places, fact, starters)
+  }
+
+  var in_all = every_set
+  for at, place in places {
+    invariant every set: NodeSet {
+      in_all.has(set) == every done in places[..at] { fact[done].has(set) }
+    }
+
+    in_all = in_all.intersection(fact[place])
+  }
+
+  // More starters never make a level false, so the worst case is that there are none unseen.
+  in_all.judged_by(view.origins())
+}
+
+fn narrow(edit fact: Fact, places: [Int], family: Family) {
+  proved require every place in places { 0 <= place < fact.size }
+  claim fact.size == (old fact).size
+  claim every place in 0..fact.size {
+    fact[place]
+      == if places.has(place) { (old fact)[place].intersection(family) } else { (old fact)[place] }
+  }
+
+  for at, place in places {
+    invariant fact.size == (old fact).size
+    invariant every other in 0..fact.size {
+      fact[other]
+        == if places[..at].has(other) {
+          (old fact)[other].intersection(family)
+        } else {
+          (old fact)[other]
+        }
+    }
+
+    fact[place] = fact[place].intersection(family)
+  }
+}
+
+spec fn World.is_known_to_depth(self, atlas: Atlas, depth: Int) -> Bool {
+  every schedule: Schedule {
+    every value: Int {
+      if @stands_for(atlas, schedule, value) {
+        is_known_to_depth(schedule, atlas.scope.round, value, depth)
+      }
+    }
+  }
+}
+
+// Wherever the fact is true, it's known to that depth that some node started with the value.
+spec fn implies_depth(atlas: Atlas, fact: Fact, depth: Int) -> Bool {
+  every world: World {
+    if 0 <= world.place < fact.size and fact[world.place].has(world.starters) {
+      world.is_known_to_depth(atlas, depth)
+    }
+  }
+}
+
+proof fn level_0_is_sound(atlas: Atlas, fact: Fact) {
+  require every family in fact { family == nonempty_sets }
+  claim implies_depth(atlas, fact, 0)
+
+  prove every set: NodeSet {
+    if nonempty_sets.has(set) { not set.is_empty() }
+  }
+}
+
+proof fn next_level_is_sound(atlas: Atlas, known: Fact, fact: Fact, depth: Int) {
+  require depth >= 0, is_level_above(atlas, known, fact), implies_depth(atlas, fact, depth)
+  claim implies_depth(atlas, known, depth + 1)
+
+  round = atlas.scope.round
+  prove every world: World {
+    if 0 <= world.place < known.size and known[world.place].has(world.starters) {
+      world.is_known_to_depth(atlas, depth + 1)
+    }
+  } by {
+    prove every schedule: Schedule {
+      every value: Int {
+        if world.stands_for(atlas, schedule, value) {
+          is_known_to_depth(schedule, round, value, depth + 1)
+        }
+      }
+    } by {
+      prove every other: Schedule {
+        if seems_possible(schedule, other, round) { is_known_to_depth(other, round, value, depth) }
+      } by {
+        prove every id in 0..schedule.members.size {
+          if is_alive(schedule, id, round)
+              and is_alive(other, id, round)
+              and has_same_view(schedule, other, id, round) {
+            is_known_to_depth(other, round, value, depth)
+          }
+        } by {
+          possible_world_is_listed(atlas, known, fact, world, schedule, other, id, value)
+        }
+      }
+    }
+  }
+}
+
+// The atlas misses no schedule that a survivor might take for the real one.
+proof fn possible_world_is_listed(
+  atlas: Atlas,
+  known: Fact,
+  fact: Fact,
+  world: World,
+  schedule: Schedule,
+  other: Schedule,
+  id: Int,
+  value: Int,
+) {
+  require is_level_above(atlas, known, fact), world.stands_for(atlas, schedule, value)
+  require known[world.place].has(world.starters), atlas.scope.covers(other)
+  require is_alive(schedule, id, atlas.scope.round), is_alive(other, id, atlas.scope.round)
+  require has_same_view(schedule, other, id, atlas.scope.round)
+  claim any next: World {
+    next.stands_for(atlas, other, value) and fact[next.place].has(next.starters)
+  }
+
+  scope = atlas.scope
+  pattern = scope.pattern_of(other)
+  crashes_match(scope, pattern, other)
+  prove atlas.patterns.has(pattern)
+  place = atlas.patterns.find(pattern) else return
+  view = view_of(atlas.patterns[world.place], id, scope.round)
+  alike_worlds_fit(scope, view, atlas.patterns[world.place], schedule, pattern, other)
+  prove atlas.alike.get(view) is some(places) and places.has(world.place) and places.has(place)
+  prove is_known_in(view, atlas.alike[view], fact, world.starters)
+  next = World { place, starters: world.starters.intersection(view.origins()) }
+  prove next.stands_for(atlas, other, value) and fact[next.place].has(next.starters)
+}
+
+proof fn lasting_level_is_common(atlas: Atlas, fact: Fact, world: World) {
+  require is_level_above(atlas, fact, fact), implies_depth(atlas, fact, 0)
+  require 0 <= world.place < fact.size, fact[world.place].has(world.starters)
+  claim every schedule: Schedule {
+    every value: Int {
+      if world.stands_for(atlas, schedule, value) {
+        is_common_knowledge(schedule, atlas.scope.round, value)
+      }
+    }
+  } by {
+    prove every any_depth: Depth {
+      is_known_to_depth(schedule, atlas.scope.round, value, any_depth.levels)
+    } by {
+      level_lasts(atlas, fact, max(any_depth.levels, 0))
+    }
+  }
+}
+
+proof fn level_lasts(atlas: Atlas, fact: Fact, depth: Int) {
+  require depth >= 0, is_level_above(atlas, fact, fact), implies_depth(atlas, fact, 0)
+  decreases depth
+  claim implies_depth(atlas, fact, depth)
+
+  if depth == 0 { return }
+  level_lasts(atlas, fact, depth - 1)
+  next_level_is_sound(atlas, fact, fact, depth - 1)
+}
+
+// Knowledge is true: some node survives, and can't rule out the world that it's in.
+proof fn known_is_true(atlas: Atlas, fact: Fact, depth: Int) {
+  require depth >= 0, implies_depth(atlas, fact, depth)
+  claim implies_depth(atlas, fact, 0)
+
+  prove every world: World {
+    if 0 <= world.place < fact.size and fact[world.place].has(world.starters) {
+      world.is_known_to_depth(atlas, 0)
+    }
+  } by {
+    prove every schedule: Schedule {
+      every value: Int {
+        if world.stands_for(atlas, schedule, value) {
+          is_known_to_depth(schedule, atlas.scope.round, value, 0)
+        }
+      }
+    } by {
+      crashes_match(atlas.scope, atlas.patterns[world.place], schedule)
+      shallower_is_known(schedule, atlas.scope.round, value, depth)
+    }
+  }
+}
+
+proof fn shallower_is_known(world: Schedule, round: Int, value: Int, depth: Int) {
+  require round >= 0, is_within_limit(world, round), is_known_to_depth(world, round, value, depth)
+  decreases depth
+  claim is_known_to_depth(world, round, value, 0)
+
+  if depth <= 0 { return }
+  world_seems_possible(world, round)
+  shallower_is_known(world, round, value, depth - 1)
+}
+
+proof fn world_seems_possible(world: Schedule, round: Int) {
+  require round >= 0, is_within_limit(world, round)
+  claim seems_possible(world, world, round)
+
+  if every id in 0..world.members.size { not is_alive(world, id, round) } {
+    pigeonhole(range_list(0, world.members.size), id => id, crashed_by(world, round))
+  }
+
+  view_is_its_own(world, round)
+}
+
+proof fn view_is_its_own(world: Schedule, round: Int) {
+  decreases round
+  claim every id in 0..world.members.size { has_same_view(world, world, id, round) }
+
+  if round > 0 { view_is_its_own(world, round - 1) }
 }
