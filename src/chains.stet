@@ -1,67 +1,207 @@
 // Finds a shortest chain of schedules from the real one to one where nobody started with a value.
-import ./bit_sets { NodeSet, SmallId, max_nodes, node_set_count }
-import ./levels { Fact, World }
+import ./bit_sets { NodeSet, SmallId, max_nodes, node_set_count, nonempty_sets }
+import ./knowledge {
+  Depth, has_depth, has_same_view, is_common_knowledge, is_known_to_depth, is_same_cluster, knows,
+  seems_possible,
+}
+import ./levels { Fact, World, is_known_in, is_level_above }
 import ./node { NodeId }
-import ./patterns { Pattern, Scope, SmallRound }
+import ./patterns { Pattern, Scope, SmallRound, applied_pattern_matches, crashes_match }
+import ./promises { is_alive, is_starting_value, is_within_limit }
 import ./schedule { Member, Schedule }
-import ./views { Atlas, view_of }
+import ./views {
+  Atlas, View, alike_worlds_fit, fitting_worlds_look_alike, seen_nodes_were_alive, view_of,
+  views_are_unique,
+}
 
 // The node can't tell the schedule before from this one.
 pub data Step { node: NodeId, schedule: Schedule }
 
+// Every step is a real doubt, and nobody starts with the value in the last schedule.
+pub spec fn is_genuine(start: Schedule, steps: [Step], round: Int, value: Int) -> Bool {
+  are_linked(start, steps, round) and not is_starting_value(end_of(start, steps), value)
+}
+
+pub spec fn are_linked(start: Schedule, steps: [Step], round: Int) -> Bool {
+  every at, step in steps {
+    step.follows(if at == 0 { start } else { steps[at - 1].schedule }, round)
+  }
+}
+
+pub spec fn Step.follows(self, before: Schedule, round: Int) -> Bool {
+  is_same_cluster(before, @schedule)
+    and keeps_to_limit(@schedule, round)
+    and is_alive(before, @node, round)
+    and is_alive(@schedule, @node, round)
+    and has_same_view(before, @schedule, @node, round)
+}
+
+// It has no crash after the round, so it keeps to the limit however long it's run.
+pub spec fn keeps_to_limit(schedule: Schedule, round: Int) -> Bool {
+  is_within_limit(schedule, round) and every member in schedule.members {
+    if member.crash is some(crash) { crash.round <= round }
+  }
+}
+
+pub spec fn end_of(start: Schedule, steps: [Step]) -> Schedule {
+  if steps.is_empty() { start } else { steps[steps.size - 1].schedule }
+}
+
+pub spec fn has_same_names(a: Schedule, b: Schedule) -> Bool {
+  is_same_cluster(a, b) and every id, member in a.members { member.name == b.members[id].name }
+}
+
 // There's none if it's common knowledge after the round that some node started with the value.
 pub fn shortest(real: Schedule, round: SmallRound, value: Int) -> List<Step>? {
   require real.members.size <= max_nodes
+  proved require is_within_limit(real, round), is_starting_value(real, value)
+  claim (result is none) == is_common_knowledge(real, round, value)
+  claim if result is some(steps) {
+    has_depth(real, round, value, steps.size - 1)
+      and is_genuine(so_far(real, round), steps, round, value)
+      and every step in steps {
+        has_same_names(real, step.schedule) and step.node < real.members.size
+      }
+  }
 
   atlas = Atlas(Scope.of(real, round))
-  place = atlas.patterns.find(atlas.scope.pattern_of(real)) else never
+  pattern = atlas.scope.pattern_of(real)
+  proof crashes_match(atlas.scope, pattern, real)
+  place = atlas.patterns.find(pattern) else never
   var world = World { place, starters: starters_of(real, value) }
+  prove world.stands_for(atlas, real, value)
   facts = try levels.until_false(atlas, world)
+  spec start = so_far(real, round)
+  prove depicts(atlas, world, real, value, real), depicts(atlas, world, real, value, start)
+  prove nonempty_sets.has(world.starters)
 
   // Where one level is false, some survivor can't rule out a world where the level below is.
   var steps = List<Step>()
   for level in reverse 0..facts.size - 1 {
+    invariant steps.size + level == facts.size - 1
+    invariant 0 <= world.place < atlas.patterns.size,
+      not facts[level][world.place].has(world.starters)
+    invariant are_linked(real, steps, round),
+      depicts(atlas, world, real, value, end_of(real, steps))
+    invariant are_linked(start, steps, round),
+      depicts(atlas, world, real, value, end_of(start, steps))
+    invariant every step in steps {
+      has_same_names(real, step.schedule) and step.node < real.members.size
+    }
+
+    prove is_level_above(atlas, facts[level + 1], facts[level])
     choice = best_choice(atlas, world, facts[level])
+    schedule = schedule_of(atlas, choice.world, real, value)
+    step = Step { node: choice.node, schedule }
+    proof choice_is_a_step(atlas, world, choice, real, value, end_of(real, steps), step)
+    proof choice_is_a_step(atlas, world, choice, real, value, end_of(start, steps), step)
+    steps.push(step)
     world = choice.world
-    schedule = schedule_of(real, value, atlas.patterns[world.place], world.starters)
-    steps.push(Step { node: choice.node, schedule })
   }
 
+  prove world.starters.is_empty()
+  proof chain_ends_knowledge(real, steps, round, value, 0)
+  prove not is_known_to_depth(real, round, value, Depth { levels: steps.size }.levels)
   steps
 }
 
 // The live nodes that know, after the round, that some node started with the value.
 pub fn knowers(real: Schedule, round: SmallRound, value: Int) -> List<NodeId> {
   require real.members.size <= max_nodes
+  proved require is_within_limit(real, round)
+  claim every id in result { 0 <= id < real.members.size }
+  claim every id in 0..real.members.size { result.has(id) == knows(real, id, round, value) }
 
-  pattern = Scope.of(real, round).pattern_of(real)
   var ids = List<NodeId>()
   for id in 0..real.members.size {
-    heard = view_of(pattern, id, round).origins().intersection(starters_of(real, value))
-    if pattern.survives(id, round) and not heard.is_empty() { ids.push(id) }
+    if has_heard(real, id, round, value) { ids.push(id) }
   }
 
   ids
 }
 
+fn has_heard(real: Schedule, id: SmallId, round: SmallRound, value: Int) -> Bool {
+  require real.members.size <= max_nodes
+  proved require is_within_limit(real, round)
+  claim result == knows(real, id, round, value)
+
+  scope = Scope.of(real, round)
+  pattern = scope.pattern_of(real)
+  if not pattern.survives(id, round) { return false }
+  view = view_of(pattern, id, round)
+  starters = starters_of(real, value)
+  heard = view.origins().intersection(starters)
+  if heard.is_empty() {
+    proof unheard_is_unknown(scope, view, pattern, real, value)
+    return false
+  }
+
+  proof heard_is_known(scope, view, pattern, real, value)
+  true
+}
+
 // The schedule as a chain would write it, without what makes no difference by the end of the round.
 pub fn so_far(real: Schedule, round: SmallRound) -> Schedule {
   require real.members.size <= max_nodes
+  claim never panics
+  claim has_same_names(real, result),
+    if is_within_limit(real, round) { keeps_to_limit(result, round) }
+  claim every id, member in result.members { member.value == real.members[id].value }
+  claim Scope.of(real, round).matches(Scope.of(real, round).pattern_of(real), result)
 
-  Scope.of(real, round).pattern_of(real).applied_to(real)
+  scope = Scope.of(real, round)
+  pattern = scope.pattern_of(real)
+  trimmed = pattern.applied_to(real)
+  proof applied_pattern_matches(scope, pattern, trimmed)
+  proof crashes_match(scope, pattern, real)
+  proof crashes_match(scope, pattern, trimmed)
+  trimmed
 }
 
 data Choice { node: SmallId, world: World, marks: Int }
 
 // Of the worlds that seem possible and where the fact is false, the one that's least changed.
 fn best_choice(atlas: Atlas, from: World, fact: Fact) -> Choice {
+  proved require 0 <= from.place < atlas.patterns.size, fact.size == atlas.patterns.size
+  proved require any view, places in atlas.alike {
+    places.has(from.place) and not is_known_in(view, places, fact, from.starters)
+  }
+
+  claim result.is_open(atlas, from, fact)
+
   pattern = atlas.patterns[from.place]
   var best: Choice? = none
   for node in 0..max_nodes {
+    invariant if best is some(choice) { choice.is_open(atlas, from, fact) }
+    invariant best is not none or every view, places in atlas.alike {
+      if view.viewer < node and places.has(from.place) {
+        is_known_in(view, places, fact, from.starters)
+      }
+    }
+
     if not pattern.survives(node, atlas.scope.round) { continue }
     view = view_of(pattern, node, atlas.scope.round)
-    for place in atlas.alike[view] {
+    prove every other: View {
+      if other.viewer == node and other.fits(pattern, atlas.scope.round) { other == view }
+    } by {
+      views_are_unique(other, view, pattern, atlas.scope.round)
+    }
+
+    spec had_best = best is not none
+    spec fewest = from.starters.intersection(view.origins())
+    places = atlas.alike[view]
+    for at, place in places {
+      invariant if best is some(choice) { choice.is_open(atlas, from, fact) }
+      invariant best is not none
+        or (not had_best and is_known_in(view, places[..at], fact, from.starters))
+
       for bits in 0..node_set_count {
+        invariant if best is some(choice) { choice.is_open(atlas, from, fact) }
+        invariant best is not none
+          or (not had_best
+            and is_known_in(view, places[..at], fact, from.starters)
+            and (fewest.bits >= bits or fact[place].has(fewest)))
+
         starters = NodeSet { bits: u8(bits) }
         if fact[place].has(starters) or not starters.agrees_on(view.origins(), from.starters) {
           continue
@@ -80,6 +220,8 @@ fn best_choice(atlas: Atlas, from: World, fact: Fact) -> Choice {
 
 // There's a mark for each start and each crash that differs.
 fn count_marks(atlas: Atlas, from: World, to: World) -> Int {
+  proved require 0 <= from.place < atlas.patterns.size, 0 <= to.place < atlas.patterns.size
+
   var marks = 0
   for id in 0..max_nodes {
     if from.starters.has(id) != to.starters.has(id) { marks += 1 }
@@ -91,6 +233,9 @@ fn count_marks(atlas: Atlas, from: World, to: World) -> Int {
 
 fn starters_of(schedule: Schedule, value: Int) -> NodeSet {
   require schedule.members.size <= max_nodes
+  claim every id in 0..max_nodes {
+    result.has(id) == (id < schedule.members.size and schedule.members[id].value == value)
+  }
 
   var starters = NodeSet {}
   for id, member in schedule.members {
@@ -100,20 +245,175 @@ fn starters_of(schedule: Schedule, value: Int) -> NodeSet {
   starters
 }
 
-fn schedule_of(real: Schedule, value: Int, pattern: Pattern, starters: NodeSet) -> Schedule {
-  require real.members.size <= max_nodes
+fn schedule_of(atlas: Atlas, world: World, real: Schedule, value: Int) -> Schedule {
+  proved require 0 <= world.place < atlas.patterns.size, atlas.scope.covers(real)
+  claim depicts(atlas, world, real, value, result),
+    has_same_names(real, result),
+    keeps_to_limit(result, atlas.scope.round)
 
   members = List.filled_by(real.members.size, id => {
     member = real.members[id]
     Member {
       ..member,
-      value: if starters.has(id) { value } else { other_than(value, member.value) },
+      value: if world.starters.has(id) { value } else { other_than(value, member.value) },
     }
   })
 
-  pattern.applied_to(Schedule { ..real, members })
+  pattern = atlas.patterns[world.place]
+  schedule = pattern.applied_to(Schedule { ..real, members })
+  proof applied_pattern_matches(atlas.scope, pattern, schedule)
+  proof crashes_match(atlas.scope, pattern, schedule)
+  schedule
 }
 
 fn other_than(value: Int, real_value: Int) -> Int {
+  claim result != value
+
   if real_value != value { real_value } else { value.checked_add(1) else (value - 1) }
+}
+
+// The schedule has the world's pattern, and the values that a chain gives to its nodes.
+spec fn depicts(
+  atlas: Atlas,
+  world: World,
+  real: Schedule,
+  value: Int,
+  schedule: Schedule,
+) -> Bool {
+  0 <= world.place < atlas.patterns.size
+    and is_same_cluster(real, schedule)
+    and atlas.scope.matches(atlas.patterns[world.place], schedule)
+    and every id in 0..atlas.scope.size {
+      schedule.members[id].value
+        == if world.starters.has(id) { value } else { other_than(value, real.members[id].value) }
+    }
+}
+
+// The node can't tell the choice's world from the one before, and the fact is false there.
+spec fn Choice.is_open(self, atlas: Atlas, from: World, fact: Fact) -> Bool {
+  0 <= @world.place < fact.size
+    and not fact[@world.place].has(@world.starters)
+    and @is_unseen(atlas, from)
+}
+
+spec fn Choice.is_unseen(self, atlas: Atlas, from: World) -> Bool {
+  0 <= from.place < atlas.patterns.size
+    and 0 <= @world.place < atlas.patterns.size
+    and any view: View {
+      view.viewer == @node
+        and view.fits(atlas.patterns[from.place], atlas.scope.round)
+        and view.fits(atlas.patterns[@world.place], atlas.scope.round)
+        and @world.starters.agrees_on(view.origins(), from.starters)
+    }
+}
+
+proof fn choice_is_a_step(
+  atlas: Atlas,
+  from: World,
+  choice: Choice,
+  real: Schedule,
+  value: Int,
+  before: Schedule,
+  step: Step,
+) {
+  require choice.is_unseen(atlas, from),
+    step.node == choice.node,
+    keeps_to_limit(step.schedule, atlas.scope.round)
+  require depicts(atlas, from, real, value, before),
+    depicts(atlas, choice.world, real, value, step.schedule)
+  claim step.follows(before, atlas.scope.round)
+
+  p = atlas.patterns[from.place]
+  q = atlas.patterns[choice.world.place]
+  prove every view: View {
+    if view.viewer == choice.node
+        and view.fits(p, atlas.scope.round)
+        and view.fits(q, atlas.scope.round)
+        and choice.world.starters.agrees_on(view.origins(), from.starters) {
+      step.follows(before, atlas.scope.round)
+    }
+  } by {
+    fitting_worlds_look_alike(atlas.scope, view, p, before, q, step.schedule)
+  }
+}
+
+// With n steps still to go, the fact isn't known to depth n.
+proof fn chain_ends_knowledge(start: Schedule, steps: [Step], round: Int, value: Int, done: Int) {
+  require is_genuine(start, steps, round, value), 0 <= done <= steps.size
+  decreases steps.size - done
+  claim not is_known_to_depth(
+    if done == 0 { start } else { steps[done - 1].schedule },
+    round,
+    value,
+    steps.size - done,
+  )
+
+  if done == steps.size { return }
+  chain_ends_knowledge(start, steps, round, value, done + 1)
+  prove seems_possible(
+    if done == 0 { start } else { steps[done - 1].schedule },
+    steps[done].schedule,
+    round,
+  )
+}
+
+proof fn heard_is_known(scope: Scope, view: View, pattern: Pattern, real: Schedule, value: Int) {
+  require scope.matches(pattern, real), view.fits(pattern, scope.round)
+  require any id in 0..scope.size { view.origins().has(id) and real.members[id].value == value }
+  claim knows(real, view.viewer, scope.round, value)
+
+  prove every other: Schedule {
+    if is_same_cluster(real, other)
+        and is_alive(other, view.viewer, scope.round)
+        and has_same_view(real, other, view.viewer, scope.round) {
+      is_starting_value(other, value)
+    }
+  } by {
+    alike_worlds_fit(scope, view, pattern, real, scope.pattern_of(other), other)
+  }
+}
+
+proof fn unheard_is_unknown(
+  scope: Scope,
+  view: View,
+  pattern: Pattern,
+  real: Schedule,
+  value: Int,
+) {
+  require scope.covers(real),
+    scope.is_tidy(pattern),
+    scope.matches(pattern, real),
+    view.fits(pattern, scope.round)
+  require every id in 0..scope.size {
+    if view.origins().has(id) { real.members[id].value != value }
+  }
+
+  claim not knows(real, view.viewer, scope.round, value)
+
+  other = without_value(real, value)
+  fitting_worlds_look_alike(scope, view, pattern, real, pattern, other)
+  crashes_match(scope, pattern, real)
+  crashes_match(scope, pattern, other)
+  prove not is_starting_value(other, value)
+}
+
+spec fn without_value(world: Schedule, value: Int) -> Schedule {
+  opaque
+
+  claim is_same_cluster(world, result)
+  claim every id, member in result.members {
+    identical(member.crash, world.members[id].crash)
+      and member.value != value
+      and (member.value == world.members[id].value or world.members[id].value == value)
+  }
+
+  members = range_list(0, world.members.size).map(id => {
+    if world.members[id].value != value {
+      world.members[id]
+    } else {
+      Member { ..world.members[id], value: if value == 0 { 1 } else { 0 } }
+    }
+  })
+
+  Schedule { ..world, members }
 }

@@ -1,10 +1,12 @@
 // Says how deeply a run's decided value is known after each round, and why no deeper.
 import unicode
 import ./bit_sets { max_nodes }
-import ./chains { Step }
+import ./chains { Step, has_same_names, is_genuine }
 import ./cluster
+import ./knowledge { has_depth, is_common_knowledge }
 import ./node { NodeId }
 import ./patterns { SmallRound }
+import ./promises { crashed_by, is_starting_value, is_within_limit }
 import ./report { names }
 import ./schedule { Schedule }
 
@@ -23,8 +25,22 @@ Refusal is Shown {
 
 // A run that can be asked about. It decides `value` in round `last`.
 pub type Inquiry { schedule: Schedule, last: SmallRound, value: Int }
+  claim @schedule.members.size <= max_nodes and is_within_limit(@schedule, @last)
+  claim is_starting_value(@schedule, @value) and is_common_knowledge(@schedule, @last, @value)
 
 pub fn Inquiry.new(schedule: Schedule) -> Inquiry {
+  claim succeeds
+    == (schedule.members.size <= max_nodes
+      and is_within_limit(schedule, cluster.run(schedule).size - 1))
+  claim if succeeds {
+    history = cluster.run(schedule)
+    identical(result.schedule, schedule)
+      and result.last == history.size - 1
+      and every slot in history[result.last] {
+        if slot is some(node) { node.decision?.value == result.value }
+      }
+  }
+
   if schedule.members.size > max_nodes { fail Refusal.too_many_nodes(schedule.members.size) }
   history = cluster.run(schedule)
   last = history.size - 1
@@ -35,6 +51,18 @@ pub fn Inquiry.new(schedule: Schedule) -> Inquiry {
 }
 
 fn Inquiry.chain(self, round: SmallRound) -> List<Step>? {
+  proved require round <= @last
+  claim (result is none) == is_common_knowledge(@schedule, round, @value)
+  claim if result is some(steps) {
+    has_depth(@schedule, round, @value, steps.size - 1)
+      and is_genuine(chains.so_far(@schedule, round), steps, round, @value)
+      and every step in steps {
+        has_same_names(@schedule, step.schedule) and step.node < @schedule.members.size
+      }
+  }
+
+  proof was_within_limit(self, round)
+
   // The last round has the most worlds by far, and `cluster.run` has already answered for it.
   if round == @last { none } else { chains.shortest(@schedule, round, @value) }
 }
@@ -42,8 +70,9 @@ fn Inquiry.chain(self, round: SmallRound) -> List<Step>? {
 pub fn Inquiry.depth_table(self) -> Text {
   var rows: List<List<Text>> = [["round", "known by", "depth"]]
   for round in 0..=@last {
+    proof was_within_limit(self, round)
     knowers = chains.knowers(@schedule, round, @value).map(id => @name(id))
-    depth = @chain(round).map(steps => "{steps.size - 1}") else "without end"
+    depth = @depth_in_words(round, @chain(round).map(steps => steps.size - 1))
     rows.push(["{round}", knowers.join(", "), depth])
   }
 
@@ -51,15 +80,30 @@ pub fn Inquiry.depth_table(self) -> Text {
     + indented(unicode.format_table(rows, []))
 }
 
+fn Inquiry.depth_in_words(self, round: Int, depth: Int?) -> Text {
+  // Only the true depth may be printed.
+  proved require match depth {
+    some(levels) => has_depth(@schedule, round, @value, levels)
+    none => is_common_knowledge(@schedule, round, @value)
+  }
+
+  depth.map(levels => "{levels}") else "without end"
+}
+
 pub fn Inquiry.why(self, round: Int) -> Text {
+  claim succeeds == (0 <= round <= @last)
+
   if not (0 <= round <= @last) { fail Refusal.no_such_round(@last) }
   fact = "that some node started with {@value}"
   steps = @chain(round) else return "After round {round}, it is common knowledge {fact}.\n"
 
   var previous = chains.so_far(@schedule, round)
-  var out = "After round {round}, it is known only to depth {steps.size - 1} {fact}.\n"
+  depth = @depth_in_words(round, steps.size - 1)
+  var out = "After round {round}, it is known only to depth {depth} {fact}.\n"
   out += "\nThe real schedule so far:\n" + written(previous, previous)
   for index, step in steps {
+    invariant previous.members.size == @schedule.members.size
+
     out += "\nStep {index + 1}: {@name(step.node)} can't tell that from:\n"
     out += written(step.schedule, previous)
     previous = step.schedule
@@ -70,6 +114,8 @@ pub fn Inquiry.why(self, round: Int) -> Text {
 
 // The schedule in a form that can be run, with comments that mark how it differs from the previous.
 fn written(schedule: Schedule, previous: Schedule) -> Text {
+  require previous.members.size == schedule.members.size
+
   var starts = "", crashes = ""
   for id, member in schedule.members {
     before = previous.members[id]
@@ -90,6 +136,21 @@ fn marked(line: Str, is_new: Bool) -> Text {
   if is_new { "{line}  # changed\n" } else { "{line}\n" }
 }
 
-fn Inquiry.name(self, id: NodeId) -> Text { @schedule.members[id].name }
+fn Inquiry.name(self, id: NodeId) -> Text {
+  require 0 <= id < @schedule.members.size
+
+  @schedule.members[id].name
+}
 
 fn indented(text: Str) -> Text { text.lines().map(line => "  {line}\n").join("") }
+
+proof fn was_within_limit(inquiry: Inquiry, round: Int) {
+  require round <= inquiry.last
+  claim is_within_limit(inquiry.schedule, round)
+
+  pigeonhole(
+    crashed_by(inquiry.schedule, round),
+    id => id,
+    crashed_by(inquiry.schedule, inquiry.last),
+  )
+}

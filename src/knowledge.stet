@@ -44,6 +44,25 @@ pub spec fn is_known_to_depth(world: Schedule, round: Int, value: Int, depth: In
   }
 }
 
+// The node's own part of depth 1: it can rule out every world where nobody started with the value.
+pub spec fn knows(world: Schedule, id: Int, round: Int, value: Int) -> Bool {
+  is_alive(world, id, round) and every other: Schedule {
+    if is_same_cluster(world, other)
+        and is_within_limit(other, round)
+        and is_alive(other, id, round)
+        and has_same_view(world, other, id, round) {
+      is_starting_value(other, value)
+    }
+  }
+}
+
+// It's known to this depth, and no deeper.
+pub spec fn has_depth(world: Schedule, round: Int, value: Int, depth: Int) -> Bool {
+  depth >= 0
+    and is_known_to_depth(world, round, value, depth)
+    and not is_known_to_depth(world, round, value, depth + 1)
+}
+
 // `every depth: Int` would stop at 64 bits, and this has no end.
 pub spec data Depth { levels: Int }
 

@@ -178,7 +178,7 @@ proof fn fates_match(scope: Scope, pattern: Pattern, world: Schedule) {
 // The schedule, with this pattern's crashes in place of its own.
 pub fn Pattern.applied_to(self, schedule: Schedule) -> Schedule {
   require schedule.members.size <= max_nodes
-  require every id in 0..schedule.members.size { @fates[id].ends >= 1 }
+  proved require every id in 0..schedule.members.size { @fates[id].ends >= 1 }
   claim result.limit == schedule.limit, result.members.size == schedule.members.size
   claim every id, member in result.members {
     member.name == schedule.members[id].name
@@ -190,6 +190,18 @@ pub fn Pattern.applied_to(self, schedule: Schedule) -> Schedule {
   members =
     List.filled_by(size, id => Member { ..schedule.members[id], crash: @fates[id].crash(size) })
   Schedule { ..schedule, members }
+}
+
+pub proof fn applied_pattern_matches(scope: Scope, pattern: Pattern, world: Schedule) {
+  require scope.is_tidy(pattern), world.members.size == scope.size
+  require every id, member in world.members {
+    pattern.fates[id].is_written_as(member.crash, scope.size)
+  }
+
+  claim scope.matches(pattern, world)
+  claim every member in world.members {
+    if member.crash is some(crash) { crash.round <= scope.round }
+  }
 }
 
 pub spec fn Fate.is_written_as(self, written: Crash?, size: Int) -> Bool {

@@ -171,7 +171,7 @@ pub fn Atlas.new(scope: Scope) -> Atlas {
   Atlas { scope, patterns, alike }
 }
 
-proof fn views_are_unique(a: View, b: View, pattern: Pattern, last: SmallRound) {
+pub proof fn views_are_unique(a: View, b: View, pattern: Pattern, last: SmallRound) {
   require a.viewer == b.viewer, a.fits(pattern, last), b.fits(pattern, last)
   claim a == b
 
