@@ -6,7 +6,7 @@ import ./knowledge {
 }
 import ./levels { Fact, World, is_known_in, is_level_above }
 import ./node { NodeId }
-import ./patterns { Pattern, Scope, SmallRound, applied_pattern_matches, crashes_match }
+import ./patterns { Pattern, Scope, SmallRound, crashes_match }
 import ./promises { is_alive, is_starting_value, is_within_limit }
 import ./schedule { Member, Schedule }
 import ./views {
@@ -152,7 +152,6 @@ pub fn so_far(real: Schedule, round: SmallRound) -> Schedule {
   scope = Scope.of(real, round)
   pattern = scope.pattern_of(real)
   trimmed = pattern.applied_to(real)
-  proof applied_pattern_matches(scope, pattern, trimmed)
   proof crashes_match(scope, pattern, real)
   proof crashes_match(scope, pattern, trimmed)
   trimmed
@@ -261,7 +260,6 @@ fn schedule_of(atlas: Atlas, world: World, real: Schedule, value: Int) -> Schedu
 
   pattern = atlas.patterns[world.place]
   schedule = pattern.applied_to(Schedule { ..real, members })
-  proof applied_pattern_matches(atlas.scope, pattern, schedule)
   proof crashes_match(atlas.scope, pattern, schedule)
   schedule
 }
@@ -350,11 +348,6 @@ proof fn chain_ends_knowledge(start: Schedule, steps: [Step], round: Int, value:
 
   if done == steps.size { return }
   chain_ends_knowledge(start, steps, round, value, done + 1)
-  prove seems_possible(
-    if done == 0 { start } else { steps[done - 1].schedule },
-    steps[done].schedule,
-    round,
-  )
 }
 
 proof fn heard_is_known(scope: Scope, view: View, pattern: Pattern, real: Schedule, value: Int) {
@@ -393,8 +386,6 @@ proof fn unheard_is_unknown(
   other = without_value(real, value)
   fitting_worlds_look_alike(scope, view, pattern, real, pattern, other)
   crashes_match(scope, pattern, real)
-  crashes_match(scope, pattern, other)
-  prove not is_starting_value(other, value)
 }
 
 spec fn without_value(world: Schedule, value: Int) -> Schedule {

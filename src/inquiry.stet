@@ -102,8 +102,6 @@ pub fn Inquiry.why(self, round: Int) -> Text {
   var out = "After round {round}, it is known only to depth {depth} {fact}.\n"
   out += "\nThe real schedule so far:\n" + written(previous, previous)
   for index, step in steps {
-    invariant previous.members.size == @schedule.members.size
-
     out += "\nStep {index + 1}: {@name(step.node)} can't tell that from:\n"
     out += written(step.schedule, previous)
     previous = step.schedule

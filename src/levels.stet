@@ -75,6 +75,7 @@ pub fn until_false(atlas: Atlas, real: World) -> List<Fact>? {
   var levels: List<Fact> = [List.filled(atlas.patterns.size, nonempty_sets)]
   proof level_0_is_sound(atlas, levels[0])
   while levels[levels.size - 1][real.place].has(real.starters) {
+    // Each level implies its depth, and the real world has had every level but the newest.
     invariant are_levels(atlas, levels),
       implies_depth(atlas, levels[levels.size - 1], levels.size - 1)
     invariant levels.size == 1 or real.is_known_to_depth(atlas, levels.size - 2)
@@ -141,19 +142,7 @@ fn narrow(edit fact: Fact, places: [Int], family: Family) {
       == if places.has(place) { (old fact)[place].intersection(family) } else { (old fact)[place] }
   }
 
-  for at, place in places {
-    invariant fact.size == (old fact).size
-    invariant every other in 0..fact.size {
-      fact[other]
-        == if places[..at].has(other) {
-          (old fact)[other].intersection(family)
-        } else {
-          (old fact)[other]
-        }
-    }
-
-    fact[place] = fact[place].intersection(family)
-  }
+  for place in places { fact[place] = fact[place].intersection(family) }
 }
 
 spec fn World.is_known_to_depth(self, atlas: Atlas, depth: Int) -> Bool {
@@ -178,10 +167,6 @@ spec fn implies_depth(atlas: Atlas, fact: Fact, depth: Int) -> Bool {
 proof fn level_0_is_sound(atlas: Atlas, fact: Fact) {
   require every family in fact { family == nonempty_sets }
   claim implies_depth(atlas, fact, 0)
-
-  prove every set: NodeSet {
-    if nonempty_sets.has(set) { not set.is_empty() }
-  }
 }
 
 proof fn next_level_is_sound(atlas: Atlas, known: Fact, fact: Fact, depth: Int) {
@@ -314,10 +299,6 @@ proof fn shallower_is_known(world: Schedule, round: Int, value: Int, depth: Int)
 proof fn world_seems_possible(world: Schedule, round: Int) {
   require round >= 0, is_within_limit(world, round)
   claim seems_possible(world, world, round)
-
-  if every id in 0..world.members.size { not is_alive(world, id, round) } {
-    pigeonhole(range_list(0, world.members.size), id => id, crashed_by(world, round))
-  }
 
   view_is_its_own(world, round)
 }

@@ -192,18 +192,6 @@ pub fn Pattern.applied_to(self, schedule: Schedule) -> Schedule {
   Schedule { ..schedule, members }
 }
 
-pub proof fn applied_pattern_matches(scope: Scope, pattern: Pattern, world: Schedule) {
-  require scope.is_tidy(pattern), world.members.size == scope.size
-  require every id, member in world.members {
-    pattern.fates[id].is_written_as(member.crash, scope.size)
-  }
-
-  claim scope.matches(pattern, world)
-  claim every member in world.members {
-    if member.crash is some(crash) { crash.round <= scope.round }
-  }
-}
-
 pub spec fn Fate.is_written_as(self, written: Crash?, size: Int) -> Bool {
   crash = written else return self == survivor
   self != survivor
@@ -255,7 +243,7 @@ pub fn Scope.all_patterns(self) -> List<Pattern> {
   crashes = @all_crashes()
   var patterns: List<Pattern> = [@without_crashes()]
   for id in 0..@size {
-    invariant every pattern in patterns { @includes(pattern) }
+    // The crashes of the earlier nodes have been tried in every combination.
     invariant @lists_all_before(patterns, id)
 
     patterns = @with_crashes_of(id, patterns, crashes)
@@ -269,8 +257,6 @@ fn Scope.all_crashes(self) -> List<Fate> {
 
   var crashes = List<Fate>()
   for round in 1..@round + 1 {
-    invariant every fate: Fate { crashes.has(fate) == (1 <= fate.ends < round) }
-
     for bits in 0..node_set_count {
       invariant every fate: Fate {
         crashes.has(fate)
@@ -294,11 +280,9 @@ fn Scope.with_crashes_of(self, id: SmallId, patterns: [Pattern], crashes: [Fate]
   prove every way: Pattern {
     if @includes(way) and @spares_from(way, id + 1) { patterns.has(way) or more.has(way) }
   } by {
-    can_be_called_off(self, way, id)
     spared = way.with_fate(id, survivor)
     prove patterns.has(spared)
     if way.fates[id] != survivor {
-      prove crashes.has(way.fates[id])
       prove spared.with_fate(id, way.fates[id]) == way
       prove @ways_to_crash(spared, id, crashes).has(way)
     }
@@ -332,9 +316,4 @@ spec fn Scope.lists_all_before(self, patterns: [Pattern], count: Int) -> Bool {
 
 spec fn Scope.spares_from(self, pattern: Pattern, first: Int) -> Bool {
   every id in max(first, 0)..@size { pattern.fates[id] == survivor }
-}
-
-proof fn can_be_called_off(scope: Scope, pattern: Pattern, id: SmallId) {
-  require scope.includes(pattern), id < scope.size
-  claim scope.includes(pattern.with_fate(id, survivor))
 }

@@ -143,9 +143,6 @@ pub fn Atlas.new(scope: Scope) -> Atlas {
   var alike = Map<View, List<Int>>()
   for place, pattern in patterns {
     invariant only_fit(alike, patterns, scope.round)
-    invariant every done in 0..place {
-      is_filed(alike, patterns[done], done, scope.round, max_nodes)
-    }
 
     for id in 0..max_nodes {
       invariant only_fit(alike, patterns, scope.round)
@@ -322,7 +319,6 @@ proof fn seen_moments_look_alike(
   prove every from in 0..scope.size {
     if view.senders[round][id].has(from) { has_same_view(a, b, from, round - 1) }
   } by {
-    prove view.is_heard(from, round)
     seen_moments_look_alike(scope, view, p, a, q, b, from, round - 1)
   }
 }
