@@ -17,7 +17,8 @@ Refusal is Shown {
     match self {
       :too_many_nodes(size) =>
         "knowledge is worked out for at most {max_nodes} nodes, and this schedule has {size}"
-      :past_limit(limit) => "this run breaks the limit of {limit}, and knowledge is defined only for runs that keep to it"
+      :past_limit(limit) => "this run breaks the limit of {limit}, "
+        + "and knowledge is defined only for runs that keep to it"
       :no_such_round(last) => "--why needs a round from 0 to {last}, which is this run's last"
     }
   }

@@ -1,5 +1,5 @@
 // A pattern is who crashes up to some round, when, and reaching whom. It leaves out the starting
-// values and all that no survivor could notice, so a small cluster's patterns can be listed.
+// values, and listeners that don't outlive the round, so a small cluster's patterns can be listed.
 import ./bit_sets { NodeSet, SmallId, max_nodes, node_set_count }
 import ./node { NodeId }
 import ./promises { crashed_by, gets_through, is_alive, is_within_limit }
