@@ -22,8 +22,8 @@ However many crash:
 
 With `--depth` and `--why`:
 
-10. Every chain is genuine: each schedule keeps to the limit, each named node is alive in both of its
-    schedules and can't tell them apart, and nobody starts with the decided value in the last.
+10. Every chain is genuine: each schedule keeps to the limit, each named node is alive in both of
+    its schedules and can't tell them apart, and nobody starts with the decided value in the last.
 11. A printed depth is the true one. The chain for that round has exactly one step more, and
     "without end" appears only for common knowledge.
 
@@ -43,8 +43,8 @@ With `--depth` and `--why`:
   the direction of text.
 - A comma in a schedule counts as a space, and so does any of Unicode's, such as a no-break space.
 - A line, and its comment, ends at any of Unicode's line ends, such as a bare carriage return.
-- `--depth` and `--why` answer within 10 seconds. They refuse a run that breaks the limit, even if it
-  does so only after the round that's asked about.
+- `--depth` and `--why` answer within 10 seconds. They refuse a run that breaks the limit, even if
+  it does so only after the round that's asked about.
 - A wrong command line, such as both options or a ROUND that isn't a number, is reported before a
   mistake in the schedule. The other refusals come after it.
 - A chain's schedules list the limit, the starts and then the crashes, in the nodes' order. They

@@ -52,15 +52,67 @@ After a table of the start, it prints:
 | chain.txt | The same three, one in each round, save nothing. |
 | witness.txt | The saving outlives the only node that saw the burst. |
 | too-many.txt | One crash past the limit, and the survivors disagree. |
+| trio.txt | Everyone knows the value after one round, and that's still too soon. |
 
 Lines come in any order, and `#` starts a comment. A name is one word, a value is a whole number,
 and the limit is less than the number of nodes. The exit code is 0 for a run that was printed, 1 for
-a mistake in the schedule, 2 for a wrong option or an unreadable file, and 3 if output was lost.
-If the reader of a pipe stops early, as `head` does, it ends quietly with 141.
+a mistake in the schedule, 2 for a wrong option, an unreadable file or a question that's refused,
+and 3 if output was lost. If the reader of a pipe stops early, as `head` does, it ends quietly with
+141.
 
 There's no cap on a cluster's size, but the whole run is held in memory. With a crash in every
 round, 100 nodes take a fifth of a second, 300 take 5 to 10 seconds and 500 MB, and 400 take half a
 minute and over 1 GB.
+
+## How deep the knowledge goes
+
+Two options are about the fact that some node started with the decided value. After a round, its
+*depth* is 0 if some live node doesn't know it, 1 if all know it but not all know that all do, and
+so on. Round 0 is the start. In examples/trio.txt, Ada, Bob and Cy start with 7, 5 and 3, the limit
+is 1, and nobody crashes. `tmp/main --depth examples/trio.txt` prints the usual report, and then:
+
+    How deeply is it known that some node started with 3?
+      round  known by      depth
+      0      Cy            0
+      1      Ada, Bob, Cy  1
+      2      Ada, Bob, Cy  without end
+
+Everyone knows it after round 1, so why not decide then? `tmp/main --why 1 examples/trio.txt` prints
+a shortest chain of doubts, in place of the report:
+
+    After round 1, it is known only to depth 1 that some node started with 3.
+
+    The real schedule so far:
+      limit 1
+      Ada starts with 7
+      Bob starts with 5
+      Cy starts with 3
+
+    Step 1: Ada can't tell that from:
+      limit 1
+      Ada starts with 7
+      Bob starts with 5
+      Cy starts with 3
+      Cy crashes in round 1 reaching Ada  # changed
+
+    Step 2: Bob can't tell that from:
+      limit 1
+      Ada starts with 7
+      Bob starts with 5
+      Cy starts with 4  # changed
+      Cy crashes in round 1 reaching Ada
+
+    In that schedule, no node started with 3.
+
+For all Ada knows, Cy crashed and reached only her. Bob would then have heard nothing of the 3. So
+Ada doesn't know that Bob knows. A chain always has one step more than the depth, and each of its
+schedules can be run as it's printed. Where the fact is common knowledge there's no chain, and
+`--why` just says so. If the limit leaves one survivor, that can be before the decision.
+
+Both options refuse more than 5 nodes, and a run that breaks the limit. `--why` also refuses a round
+that isn't one of the run's, and the two can't be used together. The largest case is 5 nodes with a
+limit of 4, no crash and one shared value. It takes a second or two and 250 MB, and its depth in
+round 3 is 276.
 
 ## What each node does
 
@@ -78,7 +130,8 @@ The idea is from Dwork and Moses, *Knowledge and Common Knowledge in a Byzantine
 Failures* (1990). Keeping the survivors' values apart costs one newly discovered crash in every
 round, so each crash beyond that is wasted. The rules are in src/node.stet, the network in
 src/cluster.stet, and the argument in src/theorem.stet. src/attained.stet shows why the decision is
-common knowledge, and src/no_sooner.stet why it couldn't have been earlier.
+common knowledge, and src/no_sooner.stet why it couldn't have been earlier. The search for depths
+and chains starts in src/chains.stet.
 
 ## What's proved, and what's tested
 
@@ -106,12 +159,30 @@ the same limit, and keep to it.
 - No input makes it panic, though a large one can run it out of memory.
 - Whenever it closes with "Every survivor decides", the value, round and waste that go into those
   sentences make the sum right, and the common knowledge real. Their wording is only tested.
-- It warns that the limit is broken only if it is. What it then says of the survivors is only tested.
+- It warns that the limit is broken only if it is. What it then says of the survivors is only
+  tested.
 - If the lines that it has read are accepted, the schedule has just their limit, names and values.
   Each crash goes to the node that its line names, with that round and those listeners, and no other
   node crashes.
 
+**Proved** of `--depth` and `--why`, by the same definition of knowledge (the claims in
+src/inquiry.stet, and on `knowers` and `so_far` in src/chains.stet):
+- They're about the value that the run decides. A schedule is refused just when it has more than 5
+  nodes or its run breaks the limit, and a round just when it isn't one of the run's.
+- Every chain is genuine. Each schedule keeps to the limit, each named node is alive in both of its
+  schedules and can't tell them apart, and nobody starts with the value in the last. The first has
+  the real values, and the same nodes alive and hearing each other as in the real run so far.
+- Each depth is the true one: the fact is known to that depth, and not to the next. The chain has
+  exactly one step more. There's no chain, and the depth is "without end", just when the fact is
+  common knowledge.
+- The nodes that are found for "known by" are just the live ones that know the fact.
+
 **Only tested:**
+- How those depths, nodes and chains are written out, with their marks. Also which values a chain
+  uses, which listeners it leaves out, and that each step has the fewest marks and then the earliest
+  node. Random runs are compared with a plain model that lists every world, for up to 4 nodes with
+  any limit, and 5 nodes with a limit up to 1.
+- That the search ends, and within 10 seconds. A script times the largest case.
 - Reading the text: its lines, words and numbers, which spellings count as one name, and that a good
   schedule is accepted. Random schedules are written in many layouts and spellings and read back,
   and each kind of mistake is checked for its message.

@@ -90,7 +90,10 @@ test "bad input gets a message and an exit code" with scenarios {
 }
 
 const two_nodes = "limit 1\nAda starts with 7\nBob starts with 5\n"
-const five_nodes = "limit 3\nAda starts with 7\nBob starts with 5\nCy starts with 1\nDee starts with 3\nEve starts with 9\n"
+
+const five_nodes =
+  "limit 3\nAda starts with 7\nBob starts with 5\nCy starts with 1\nDee starts with 3\n"
+    + "Eve starts with 9\n"
 
 // What --depth prints after the usual report and a blank line.
 fn depth_table(schedule: Str) -> Text {
@@ -161,10 +164,12 @@ test "a large cluster, a broken limit and a mistake in the schedule get no answe
 }
 
 const trio: Str = embed "../examples/trio.txt"
+const trio_depth: Str = embed "../examples/trio.depth"
 const trio_why: Str = embed "../examples/trio.why"
 
-test "--why prints a chain in place of the report" with scenarios {
+test "the worked example has its depths after the report, or a chain in its place" with scenarios {
   with_tool(() => {
+    expect run_command("--depth", input: trio) == CommandResult { stdout: trio_depth }
     expect run_command("--why 1", input: trio) == CommandResult { stdout: trio_why }
   })
 }
