@@ -1,11 +1,15 @@
 # Notes
 
 ## Open questions
-None.
+- Is "the earliest that the node has heard of" right for a tie? The ticket "Decide whose value it is"
+  asks for the earliest of all the nodes that started with the value. But say that Ada and Bob both
+  start with 3, and Ada crashes in round 1 reaching nobody. No message shows what Ada had, so naming
+  her would break rule 7. That rule is kept, and the survivors decide Bob's 3. Wherever word of the
+  earliest has reached the deciding node, even at second hand, it's named as the ticket asks.
 
 ## Rules that must always hold
 While no more nodes have crashed than the limit:
-1. All survivors decide, and they decide the same value.
+1. All survivors decide, and they decide the same value and name the same node as its owner.
 2. They decide in exactly the same round, and nobody decides before it.
 3. That round is the limit plus one, less the most that discovered crashes ever outran the rounds.
    It's every survivor's deadline by then.
@@ -15,7 +19,7 @@ While no more nodes have crashed than the limit:
 However many crash:
 
 5. Nobody decides later than the limit plus one.
-6. A decided value is one that some node started with.
+6. A decided value is one that some node started with, and the decision names such a node.
 7. A node reasons only from the messages that reached it, and never takes a live node for crashed.
 8. A run ends as soon as every live node has decided.
 9. No input makes the command panic.
@@ -28,6 +32,10 @@ With `--depth` and `--why`:
     "without end" appears only for common knowledge.
 
 ## Other rules
+- Of the nodes that started with the decided value, a decision names the earliest from which a chain
+  of messages had reached the deciding node. Owners never affect which value is decided, or when.
+- Past the limit, the closing sentence goes by values and rounds alone. Survivors that name
+  different owners of one value in one round still "happen to agree".
 - A run past the limit is played anyway, and ends with a warning.
 - The deadline starts at the limit plus one, even if the limit leaves just one survivor. `--depth`
   and `--why` then show common knowledge when it really comes, which can be before the decision.
