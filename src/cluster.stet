@@ -107,7 +107,8 @@ pub fn run(schedule: Schedule) -> List<Snapshot> {
 fn start(schedule: Schedule) -> Snapshot {
   claim is_start(schedule, result)
 
-  schedule.members.map(member => some(Node(member.value, schedule.limit)))
+  members = schedule.members
+  List.filled_by(members.size, id => some(Node(id, members[id].value, schedule.limit)))
 }
 
 fn all_decided(nodes: [Node?]) -> Bool {
@@ -139,6 +140,7 @@ fn inbox(schedule: Schedule, senders: [Node?], listener: NodeId, round: Int) -> 
     if senders[id] is some(sender) and gets_through(schedule, id, listener, round) {
       result[id] is some(message)
         and message.value == sender.value
+        and message.owner == sender.owner
         and identical(message.crashed, sender.crashed)
     } else {
       result[id] is none

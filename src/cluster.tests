@@ -20,32 +20,45 @@ fn decisions(schedule: Schedule) -> List<Decision> {
 test "a quiet run takes limit + 1 rounds" {
   limit = each(0..4)
   expect decisions(schedule_of(limit, [4, 2, 2, 9], []))
-    == [Decision { value: 2, round: limit + 1 }]
+    == [Decision { value: 2, owner: 1, round: limit + 1 }]
 }
 
 test "a lone node decides its own value" {
-  expect decisions(schedule_of(0, [7], [])) == [Decision { value: 7, round: 1 }]
+  expect decisions(schedule_of(0, [7], [])) == [Decision { value: 7, owner: 0, round: 1 }]
 }
 
 test "a burst of crashes brings the decision forward" {
   schedule = schedule_of(3, [1, 2, 3, 4, 5], [(0, 1, []), (1, 1, [3]), (2, 1, [4])])
-  expect decisions(schedule) == [Decision { value: 2, round: 2 }]
+  expect decisions(schedule) == [Decision { value: 2, owner: 1, round: 2 }]
 }
 
 test "a value that's passed along a chain of crashes arrives just in time" {
   schedule = schedule_of(2, [0, 5, 5, 5], [(0, 1, [1]), (1, 2, [2])])
   expect run(schedule)[2].filter_map(slot => slot?.value) == [0, 5]
-  expect decisions(schedule) == [Decision { value: 0, round: 3 }]
+  expect decisions(schedule) == [Decision { value: 0, owner: 0, round: 3 }]
 }
 
 test "a crash that reaches every survivor is discovered a round late" {
   schedule = schedule_of(2, [1, 2, 3, 4], [(0, 1, [2, 3]), (1, 1, [2, 3])])
-  expect decisions(schedule) == [Decision { value: 1, round: 3 }]
+  expect decisions(schedule) == [Decision { value: 1, owner: 0, round: 3 }]
 }
 
 test "the time is still saved if the only witness of a burst crashes" {
   schedule = schedule_of(3, [1, 2, 3, 4, 5], [(0, 1, [3, 4]), (1, 1, [3, 4]), (2, 2, [])])
-  expect decisions(schedule) == [Decision { value: 1, round: 3 }]
+  expect decisions(schedule) == [Decision { value: 1, owner: 0, round: 3 }]
+}
+
+test "an earlier owner that's passed along a chain of crashes wins a tie just in time" {
+  schedule = schedule_of(2, [5, 5, 5, 5], [(0, 1, [3]), (3, 2, [2])])
+  expect run(schedule)[2].filter_map(slot => slot?.owner) == [1, 0]
+  expect decisions(schedule) == [Decision { value: 5, owner: 0, round: 3 }]
+}
+
+test "a node that no survivor has heard of isn't named, whatever it started with" {
+  values = [each(2, 3, 4), 9, 3, 3]
+  expected = [Decision { value: 3, owner: 2, round: 3 }]
+  expect decisions(schedule_of(2, values, [(0, 1, [])])) == expected
+  expect decisions(schedule_of(2, values, [(0, 1, [1]), (1, 2, [])])) == expected
 }
 
 test "a crash in the far future changes nothing" {
@@ -55,7 +68,7 @@ test "a crash in the far future changes nothing" {
 
 test "past the limit, survivors can disagree" {
   expect decisions(schedule_of(0, [1, 2, 3], [(0, 1, [1])]))
-    == [Decision { value: 1, round: 1 }, Decision { value: 2, round: 1 }]
+    == [Decision { value: 1, owner: 0, round: 1 }, Decision { value: 2, owner: 1, round: 1 }]
 }
 
 test "a run ends when nobody is left" {

@@ -129,12 +129,14 @@ fn warning(schedule: Schedule, last_round: Int) -> Text {
   "With {count}, the limit of {schedule.limit} is broken, and agreement isn't promised."
 }
 
-fn outcome_past_limit(different: [Decision]) -> Text {
+// This goes by values and rounds alone, so survivors that name different owners can still agree.
+fn outcome_past_limit(decisions: [Decision]) -> Text {
+  different = Set.of(decisions.map(decision => (decision.value, decision.round))).keys()
   match different {
     [] => "Nobody survives."
-    [only] => "The survivors happen to agree on {only.value} in round {only.round}."
-    [first, ..] if different.all(other => other.value == first.value) =>
-      "The survivors decide {first.value}, but in different rounds."
+    [(value, round)] => "The survivors happen to agree on {value} in round {round}."
+    [(value, _), ..] if decisions.all(other => other.value == value) =>
+      "The survivors decide {value}, but in different rounds."
     else => "The survivors decide different values."
   }
 }
