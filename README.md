@@ -38,11 +38,11 @@ After a table of the start, it prints:
 
     Round 2
       node  value  knows crashed  was told of   waste  deadline  decision
-      Ada   3      Cy, Dee, Eve   Cy, Dee, Eve  2      2         3 in round 2
-      Bob   3      Cy, Dee, Eve   Cy, Dee, Eve  2      2         3 in round 2
+      Ada   3      Cy, Dee, Eve   Cy, Dee, Eve  2      2         Dee's 3 in round 2
+      Bob   3      Cy, Dee, Eve   Cy, Dee, Eve  2      2         Dee's 3 in round 2
       Discovered by at least one survivor: 3 crashes in 2 rounds.
 
-    Every survivor decides 3 in round 2 (limit 3 + 1 - waste 2).
+    Every survivor decides Dee's 3 in round 2 (limit 3 + 1 - waste 2).
     It is now common knowledge that some node started with 3:
     every survivor knows it, knows that every survivor knows it, and so on without end.
 

@@ -34,10 +34,10 @@ Round 3
 
 Round 4
   node  value  knows crashed  was told of   waste  deadline  decision
-  Ada   1      Cy, Dee, Eve   Cy, Dee, Eve  0      4         1 in round 4
-  Bob   1      Cy, Dee, Eve   Cy, Dee, Eve  0      4         1 in round 4
+  Ada   1      Cy, Dee, Eve   Cy, Dee, Eve  0      4         Cy's 1 in round 4
+  Bob   1      Cy, Dee, Eve   Cy, Dee, Eve  0      4         Cy's 1 in round 4
   Discovered by at least one survivor: 3 crashes in 4 rounds.
 
-Every survivor decides 1 in round 4 (limit 3 + 1 - waste 0).
+Every survivor decides Cy's 1 in round 4 (limit 3 + 1 - waste 0).
 It is now common knowledge that some node started with 1:
 every survivor knows it, knows that every survivor knows it, and so on without end.

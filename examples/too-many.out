@@ -18,8 +18,8 @@ Round 1
 Round 2
   Dee crashes, reaching Ada.
   node  value  knows crashed  was told of  waste  deadline  decision
-  Ada   1      Cy             Cy           0      2         1 in round 2
-  Bob   3      Cy, Dee        Cy           0      2         3 in round 2
+  Ada   1      Cy             Cy           0      2         Cy's 1 in round 2
+  Bob   3      Cy, Dee        Cy           0      2         Dee's 3 in round 2
   Discovered by at least one survivor: 2 crashes in 2 rounds.
 
 With 2 crashes, the limit of 1 is broken, and agreement isn't promised.

@@ -15,12 +15,12 @@ Round 1
 
 Round 2
   node  value  knows crashed  was told of  waste  deadline  decision
-  Ada   3      -              -            0      2         3 in round 2
-  Bob   3      -              -            0      2         3 in round 2
-  Cy    3      -              -            0      2         3 in round 2
+  Ada   3      -              -            0      2         Cy's 3 in round 2
+  Bob   3      -              -            0      2         Cy's 3 in round 2
+  Cy    3      -              -            0      2         Cy's 3 in round 2
   Discovered by at least one survivor: 0 crashes in 2 rounds.
 
-Every survivor decides 3 in round 2 (limit 1 + 1 - waste 0).
+Every survivor decides Cy's 3 in round 2 (limit 1 + 1 - waste 0).
 It is now common knowledge that some node started with 3:
 every survivor knows it, knows that every survivor knows it, and so on without end.
 

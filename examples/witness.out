@@ -26,10 +26,10 @@ Round 2
 
 Round 3
   node  value  knows crashed  was told of   waste  deadline  decision
-  Ada   1      Cy, Dee, Eve   Cy, Dee, Eve  1      3         1 in round 3
-  Bob   1      Cy, Dee, Eve   Cy, Dee, Eve  1      3         1 in round 3
+  Ada   1      Cy, Dee, Eve   Cy, Dee, Eve  1      3         Cy's 1 in round 3
+  Bob   1      Cy, Dee, Eve   Cy, Dee, Eve  1      3         Cy's 1 in round 3
   Discovered by at least one survivor: 3 crashes in 3 rounds.
 
-Every survivor decides 1 in round 3 (limit 3 + 1 - waste 1).
+Every survivor decides Cy's 1 in round 3 (limit 3 + 1 - waste 1).
 It is now common knowledge that some node started with 1:
 every survivor knows it, knows that every survivor knows it, and so on without end.

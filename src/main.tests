@@ -41,8 +41,8 @@ test "the other examples print their tables" with scenarios {
 
 test "the other examples end as their comments say" with scenarios {
   with_tool(() => {
-    expect conclusion(chain).contains("decides 1 in round 4 (limit 3 + 1 - waste 0)")
-    expect conclusion(witness).contains("decides 1 in round 3 (limit 3 + 1 - waste 1)")
+    expect conclusion(chain).contains("decides Cy's 1 in round 4 (limit 3 + 1 - waste 0)")
+    expect conclusion(witness).contains("decides Cy's 1 in round 3 (limit 3 + 1 - waste 1)")
     expect conclusion(too_many)
       == "With 2 crashes, the limit of 1 is broken, and agreement isn't promised.\n"
         + "The survivors decide different values.\n"
@@ -51,8 +51,9 @@ test "the other examples end as their comments say" with scenarios {
 
 test "a crash after the decision doesn't count against the limit" with scenarios {
   with_tool(() => {
-    expect conclusion(pair + "A crashes in round 2 reaching B")
-      .starts_with("The run ends before A's crash in round 2.\nEvery survivor decides 1 in round 1")
+    expect conclusion(pair + "A crashes in round 2 reaching B").starts_with(
+      "The run ends before A's crash in round 2.\nEvery survivor decides A's 1 in round 1"
+    )
   })
 }
 

@@ -20,6 +20,10 @@ pub spec fn is_starting_value(schedule: Schedule, value: Int) -> Bool {
   any member in schedule.members { member.value == value }
 }
 
+pub spec fn started_with(schedule: Schedule, id: Int, value: Int) -> Bool {
+  0 <= id < schedule.members.size and schedule.members[id].value == value
+}
+
 // What holds of every node after every round, however many have crashed.
 pub spec fn is_sound(schedule: Schedule, round: Int, nodes: [Node?]) -> Bool {
   nodes.size == schedule.members.size

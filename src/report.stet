@@ -3,7 +3,7 @@ import unicode
 import ./cluster { Snapshot }
 import ./knowledge { is_common_knowledge }
 import ./node { Decision, Node, NodeId }
-import ./promises { decide_together, is_sound, is_within_limit, true_waste }
+import ./promises { decide_together, is_sound, is_within_limit, started_with, true_waste }
 import ./schedule { Schedule }
 
 const headings: List<Text> = [
@@ -19,6 +19,7 @@ pub spec fn ends_as_promised(schedule: Schedule, last: Int, nodes: [Node?]) -> B
     and every slot in nodes {
       if slot is some(node) and node.decision is some(decision) {
         node.waste == true_waste(schedule, last)
+          and started_with(schedule, decision.owner, decision.value)
           and is_common_knowledge(schedule, last, decision.value)
       }
     }
@@ -61,7 +62,11 @@ fn knowledge_table(schedule: Schedule, nodes: [Node?]) -> Text {
   proved require nodes.size == schedule.members.size
   proved require every slot in nodes {
     if slot is some(node) {
-      schedule.has_all(node.crashed) and schedule.has_all(node.told)
+      schedule.has_all(node.crashed)
+        and schedule.has_all(node.told)
+        and if node.decision is some(decision) {
+          started_with(schedule, decision.owner, decision.value)
+        }
     }
   }
 
@@ -75,11 +80,18 @@ fn knowledge_table(schedule: Schedule, nodes: [Node?]) -> Text {
       names(schedule, node.told, if_empty: "-"),
       "{node.waste}",
       "{node.deadline()}",
-      node.decision.map(decision => "{decision.value} in round {decision.round}") else "-",
+      node.decision.map(decision => describe_decision(schedule, decision)) else "-",
     ])
   }
 
   unicode.format_table(rows, []).lines().map(line => "  {line}\n").join("")
+}
+
+fn describe_decision(schedule: Schedule, decision: Decision) -> Text {
+  // A value may only be called a node's if that node started with it.
+  proved require started_with(schedule, decision.owner, decision.value)
+
+  "{schedule.members[decision.owner].name}'s {decision.value} in round {decision.round}"
 }
 
 fn late_crashes(schedule: Schedule, last_round: Int) -> Text {
@@ -108,13 +120,14 @@ fn verdict(schedule: Schedule, last_round: Int, nodes: [Node?]) -> Text {
 
 fn announce(schedule: Schedule, decision: Decision, waste: Int) -> Text {
   // These sentences may only be printed where they're true.
+  proved require started_with(schedule, decision.owner, decision.value)
   proved require waste == true_waste(schedule, decision.round)
   proved require decision.round == schedule.limit + 1 - waste
   proved require is_common_knowledge(schedule, decision.round, decision.value)
 
   sum = "limit {schedule.limit} + 1 - waste {waste}"
   """
-    Every survivor decides {decision.value} in round {decision.round} ({sum}).
+    Every survivor decides {describe_decision(schedule, decision)} ({sum}).
     It is now common knowledge that some node started with {decision.value}:
     every survivor knows it, knows that every survivor knows it, and so on without end.
 

@@ -38,14 +38,14 @@ test "past the limit, a deadline can be in the past, and a decision outlasts its
       E crashes, reaching B.
       F crashes, reaching B.
       node  value  knows crashed  was told of  waste  deadline  decision
-      A     5      C, D, E, F     -            3      -1        5 in round 1
+      A     5      C, D, E, F     -            3      -1        A's 5 in round 1
       B     1      -              -            0      2         -
       Discovered by at least one survivor: 4 crashes in 1 round.
 
     Round 2
       node  value  knows crashed  was told of  waste  deadline  decision
-      A     1      C, D, E, F     C, D, E, F   3      -1        5 in round 1
-      B     1      C, D, E, F     C, D, E, F   3      -1        1 in round 2
+      A     1      C, D, E, F     C, D, E, F   3      -1        A's 5 in round 1
+      B     1      C, D, E, F     C, D, E, F   3      -1        C's 1 in round 2
       Discovered by at least one survivor: 4 crashes in 2 rounds.
 
     With 4 crashes, the limit of 1 is broken, and agreement isn't promised.

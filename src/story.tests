@@ -10,10 +10,11 @@ import ./schedule { Member, Schedule }
 data Row {
   id: Int,
   value: Int,
+  sources: Set<Int>,  // Each node whose start it could have learned of, even at second hand.
   knows: List<Text> = [],
   told: List<Text> = [],
   waste: Int = 0,
-  decision: (Int, Int)? = none,  // The value and the round.
+  decision: (Int, Int, Text)? = none,  // The value, the round and the owner.
 }
 
 fn names_where(schedule: Schedule, is_wanted: fn(Int, Text) -> Bool) -> List<Text> {
@@ -23,6 +24,10 @@ fn names_where(schedule: Schedule, is_wanted: fn(Int, Text) -> Bool) -> List<Tex
   }
 
   names
+}
+
+fn first_row(schedule: Schedule, id: Int) -> Row {
+  Row { id, value: schedule.members[id].value, sources: Set.of([id]) }
 }
 
 fn next_row(schedule: Schedule, rows: [Row], row: Row, round: Int) -> Row {
@@ -36,8 +41,10 @@ fn next_row(schedule: Schedule, rows: [Row], row: Row, round: Int) -> Row {
   told = names_where(schedule, (_, name) => heard.any(sender => sender.knows.has(name)))
   waste = max(row.waste, max(knows.size - round, told.size - round + 1))
   is_due = row.decision is none and round > schedule.limit - waste
-  decision = if is_due { some((value, round)) } else { row.decision }
-  Row { id: row.id, value, knows, told, waste, decision }
+  sources = Set.of(heard.flat_map(sender => sender.sources.keys()))
+  owners = names_where(schedule, (id, _) => sources.has(id) and schedule.members[id].value == value)
+  decision = if is_due { some((value, round, owners[0])) } else { row.decision }
+  Row { id: row.id, value, sources, knows, told, waste, decision }
 }
 
 fn counted(count: Int, noun: Str, ending: Str) -> Text {
@@ -52,6 +59,11 @@ fn width(cell: Str) -> Int {
   cell.split_text(", ").map(part => (name_widths.get(part) else part.size) + 2).sum() - 2
 }
 
+fn printed_decision(row: Row) -> Text {
+  (value, round, owner) = row.decision else return "-"
+  "{owner}'s {value} in round {round}"
+}
+
 fn printed_table(schedule: Schedule, rows: [Row]) -> Text {
   var lines: List<List<Text>> = [
     ["node", "value", "knows crashed", "was told of", "waste", "deadline", "decision"],
@@ -64,7 +76,7 @@ fn printed_table(schedule: Schedule, rows: [Row]) -> Text {
       listed(row.told, "-"),
       "{row.waste}",
       "{schedule.limit + 1 - row.waste}",
-      if row.decision is some((value, round)) { "{value} in round {round}" } else { "-" },
+      printed_decision(row),
     ])
   }
 
@@ -97,7 +109,8 @@ fn printed_round(schedule: Schedule, rows: [Row], round: Int) -> Text {
 fn printed_ending(schedule: Schedule, rows: [Row], round: Int) -> Text {
   crashed = schedule.members.size - rows.size
   if crashed <= schedule.limit {
-    return "Every survivor decides {rows[0].value} in round {round} "
+    (_, _, owner) = rows[0].decision else panic("the run has ended")
+    return "Every survivor decides {owner}'s {rows[0].value} in round {round} "
       + "(limit {schedule.limit} + 1 - waste {schedule.limit + 1 - round}).\n"
       + "It is now common knowledge that some node started with {rows[0].value}:\n"
       + "every survivor knows it, knows that every survivor knows it, and so on without end.\n"
@@ -106,7 +119,7 @@ fn printed_ending(schedule: Schedule, rows: [Row], round: Int) -> Text {
   crashes = counted(crashed, "crash", "es")
   warning = "With {crashes}, the limit of {schedule.limit} is broken, and agreement isn't promised."
   decisions = rows.filter_map(row => row.decision)
-  (value, when) = decisions.first() else return "{warning}\nNobody survives.\n"
+  (value, when, _) = decisions.first() else return "{warning}\nNobody survives.\n"
   if decisions.any(other => other.0 != value) {
     "{warning}\nThe survivors decide different values.\n"
   } else if decisions.any(other => other.1 != when) {
@@ -118,7 +131,7 @@ fn printed_ending(schedule: Schedule, rows: [Row], round: Int) -> Text {
 
 fn model_story(schedule: Schedule) -> Text {
   size = schedule.members.size
-  var rows = List.filled_by(size, id => Row { id, value: schedule.members[id].value }), round = 0
+  var rows = List.filled_by(size, id => first_row(schedule, id)), round = 0
   var out =
     counted(size, "node", "s") + ", and a limit of " + counted(schedule.limit, "crash", "es")
   out += ".\n\nStart\n" + printed_table(schedule, rows)

@@ -21,10 +21,10 @@ expect_decision() {
   [ "$rows" -eq $((100 - $1)) ] || { echo "$rows rows show $3"; exit 1; }
 }
 
-expect_decision 0 1 "1 in round 81"
-expect_decision 80 1 "1 in round 81"
-expect_decision 80 2 "1 in round 41"
-expect_decision 50 50 "1 in round 32"
+expect_decision 0 1 "n1's 1 in round 81"
+expect_decision 80 1 "n1's 1 in round 81"
+expect_decision 80 2 "n1's 1 in round 41"
+expect_decision 50 50 "n1's 1 in round 32"
 
 if [ -w /dev/full ]; then
   code=0
