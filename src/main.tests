@@ -270,3 +270,131 @@ test "the help explains both options" with scenarios {
     expect help.contains("--depth  ") and help.contains("--why ROUND  ")
   })
 }
+
+test "a deciding node can name itself as the owner" with scenarios {
+  (usual, _) = trio_depth.cut_text("\nHow deeply")
+  with_tool(() => {
+    expect run_command("", input: trio) == CommandResult { stdout: usual }
+  })
+}
+
+test "a tie goes to the earliest line, and a name always takes 's" with scenarios {
+  schedule = """
+    limit 1
+    Cy starts with 4
+    Gus starts with -2
+    Ada starts with -2
+    """
+  expected = """
+    3 nodes, and a limit of 1 crash.
+
+    Start
+      node  value  knows crashed  was told of  waste  deadline  decision
+      Cy    4      -              -            0      2         -
+      Gus   -2     -              -            0      2         -
+      Ada   -2     -              -            0      2         -
+
+    Round 1
+      node  value  knows crashed  was told of  waste  deadline  decision
+      Cy    -2     -              -            0      2         -
+      Gus   -2     -              -            0      2         -
+      Ada   -2     -              -            0      2         -
+      Discovered by at least one survivor: 0 crashes in 1 round.
+
+    Round 2
+      node  value  knows crashed  was told of  waste  deadline  decision
+      Cy    -2     -              -            0      2         Gus's -2 in round 2
+      Gus   -2     -              -            0      2         Gus's -2 in round 2
+      Ada   -2     -              -            0      2         Gus's -2 in round 2
+      Discovered by at least one survivor: 0 crashes in 2 rounds.
+
+    Every survivor decides Gus's -2 in round 2 (limit 1 + 1 - waste 0).
+    It is now common knowledge that some node started with -2:
+    every survivor knows it, knows that every survivor knows it, and so on without end.
+
+    """
+  with_tool(() => {
+    expect run_command("", input: schedule) == CommandResult { stdout: expected }
+  })
+}
+
+test "past the limit, only the decision column names an owner" with scenarios {
+  schedule = """
+    limit 0
+    Ada starts with 7
+    Bob starts with 5
+    Cy starts with 1
+    Cy crashes in round 1 reaching nobody
+    """
+  expected = """
+    3 nodes, and a limit of 0 crashes.
+
+    Start
+      node  value  knows crashed  was told of  waste  deadline  decision
+      Ada   7      -              -            0      1         -
+      Bob   5      -              -            0      1         -
+      Cy    1      -              -            0      1         -
+
+    Round 1
+      Cy crashes, reaching nobody.
+      node  value  knows crashed  was told of  waste  deadline  decision
+      Ada   5      Cy             -            0      1         Bob's 5 in round 1
+      Bob   5      Cy             -            0      1         Bob's 5 in round 1
+      Discovered by at least one survivor: 1 crash in 1 round.
+
+    With 1 crash, the limit of 0 is broken, and agreement isn't promised.
+    The survivors happen to agree on 5 in round 1.
+
+    """
+  with_tool(() => {
+    expect run_command("", input: schedule) == CommandResult { stdout: expected }
+  })
+}
+
+test "the report before the depths names an owner, even one that has crashed" with scenarios {
+  schedule = """
+    limit 1
+    Ada starts with 7
+    Bob starts with 5
+    Cy starts with 3
+    Cy crashes in round 1 reaching Ada
+    Bob crashes in round 4 reaching nobody
+    """
+  expected = """
+    3 nodes, and a limit of 1 crash.
+
+    Start
+      node  value  knows crashed  was told of  waste  deadline  decision
+      Ada   7      -              -            0      2         -
+      Bob   5      -              -            0      2         -
+      Cy    3      -              -            0      2         -
+
+    Round 1
+      Cy crashes, reaching Ada.
+      node  value  knows crashed  was told of  waste  deadline  decision
+      Ada   3      -              -            0      2         -
+      Bob   5      Cy             -            0      2         -
+      Discovered by at least one survivor: 1 crash in 1 round.
+
+    Round 2
+      node  value  knows crashed  was told of  waste  deadline  decision
+      Ada   3      Cy             Cy           0      2         Cy's 3 in round 2
+      Bob   3      Cy             Cy           0      2         Cy's 3 in round 2
+      Discovered by at least one survivor: 1 crash in 2 rounds.
+
+    The run ends before Bob's crash in round 4.
+    Every survivor decides Cy's 3 in round 2 (limit 1 + 1 - waste 0).
+    It is now common knowledge that some node started with 3:
+    every survivor knows it, knows that every survivor knows it, and so on without end.
+
+    How deeply is it known that some node started with 3?
+      round  known by  depth
+      0      Cy        0
+      1      Ada       0
+      2      Ada, Bob  without end
+
+    """
+  with_tool(() => {
+    expect run_command("--depth", input: schedule) == CommandResult { stdout: expected }
+  })
+}

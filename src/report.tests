@@ -88,3 +88,25 @@ test "columns line up under long names, wide letters and combining accents" {
       de-la-Vallée-Poussin  0                    -              -            0      1         -
     """
 }
+
+const tie = "Ada starts with 3\nBob starts with 3\nCy starts with 3\n"
+
+test "a crashed node wins a tie only if word of it gets out" {
+  (listener, owner) = each(("Cy", "Ada"), ("nobody", "Bob"))
+  expect story("limit 1\n{tie}Ada crashes in round 1 reaching {listener}")
+    .contains("Every survivor decides {owner}'s 3 in round 2 (limit 1 + 1 - waste 0).")
+}
+
+test "past the limit, survivors that name different owners can still happen to agree" {
+  ending = """
+      node  value  knows crashed  was told of  waste  deadline  decision
+      Bob   3      Ada            -            0      1         Bob's 3 in round 1
+      Cy    3      -              -            0      1         Ada's 3 in round 1
+      Discovered by at least one survivor: 1 crash in 1 round.
+
+    With 1 crash, the limit of 0 is broken, and agreement isn't promised.
+    The survivors happen to agree on 3 in round 1.
+
+    """
+  expect story("limit 0\n{tie}Ada crashes in round 1 reaching Cy").ends_with(ending)
+}
