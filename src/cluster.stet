@@ -3,9 +3,10 @@ import ./attained
 import ./knowledge { is_common_knowledge, leaves_two }
 import ./no_sooner
 import ./node { Message, Node, NodeId }
+import ./owners
 import ./promises {
-  decide_together, follows_from_messages, gets_through, is_alive, is_next_round, is_sound, is_start,
-  is_within_limit, nobody_has_decided, true_waste,
+  decide_best_heard, decide_together, follows_from_messages, gets_through, is_alive, is_next_round,
+  is_sound, is_start, is_within_limit, nobody_has_decided, true_waste,
 }
 import ./schedule { Schedule }
 import ./theorem
@@ -23,8 +24,8 @@ pub fn run(schedule: Schedule) -> List<Snapshot> {
     any slot in result[round] { slot is some(node) and node.decision is none }
   }
 
-  // Within the limit, there are survivors, and they all decide one value in the last round, which
-  // is limit + 1 - waste. Nobody decides before it, not even a node that goes on to crash.
+  // Within the limit, there are survivors, and they all decide one value and owner in the last
+  // round, which is limit + 1 - waste. Nobody decides before it, not even one that later crashes.
   claim if is_within_limit(schedule, result.size - 1) {
     last = result.size - 1
     (any slot in result[last] { slot is not none })
@@ -64,8 +65,11 @@ pub fn run(schedule: Schedule) -> List<Snapshot> {
     if slot is some(node) { node.decision is not none }
   }
 
-  // Only starting values are decided, and no live node is taken for crashed.
+  // A decision's owner really started with its value, and no live node is taken for crashed.
   claim every round in 0..result.size { is_sound(schedule, round, result[round]) }
+
+  // A node decides the lowest value that it has word of, and names the earliest such owner.
+  claim every nodes in result { decide_best_heard(schedule, nodes) }
 
   // A node reasons only from its own value and the messages that reached it.
   claim is_start(schedule, result[0])
@@ -83,6 +87,7 @@ pub fn run(schedule: Schedule) -> List<Snapshot> {
 
     // A node's value came to it along a chain of messages.
     invariant attained.hold_heard_values(schedule, history.size - 1, history[history.size - 1])
+    invariant owners.hold_best_heard(schedule, history.size - 1, history[history.size - 1])
     invariant if is_within_limit(schedule, history.size - 1) {
       every past in 0..history.size - 1 { nobody_has_decided(history[past]) }
     }
@@ -95,6 +100,7 @@ pub fn run(schedule: Schedule) -> List<Snapshot> {
     proof theorem.stays_on_course(schedule, round, history[round - 1], next)
     proof theorem.was_within_limit(schedule, round)
     proof attained.values_stay_heard(schedule, round, history[round - 1], next)
+    proof owners.best_stays_held(schedule, round, history[round - 1], next)
     history.push(next)
   }
 

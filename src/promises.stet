@@ -24,6 +24,36 @@ pub spec fn started_with(schedule: Schedule, id: Int, value: Int) -> Bool {
   0 <= id < schedule.members.size and schedule.members[id].value == value
 }
 
+// A chain of messages leads from the source's start to this node, by the end of the round.
+pub spec fn has_word_of(schedule: Schedule, id: Int, round: Int, source: Int) -> Bool {
+  decreases round
+
+  if round <= 0 { return id == source }
+  any from in 0..schedule.members.size {
+    gets_through(schedule, from, id, round) and has_word_of(schedule, from, round - 1, source)
+  }
+}
+
+// Of the nodes that this one has word of, the owner is the earliest with the lowest starting value.
+pub spec fn is_best_heard(schedule: Schedule, id: Int, round: Int, value: Int, owner: Int) -> Bool {
+  started_with(schedule, owner, value)
+    and has_word_of(schedule, id, round, owner)
+    and every source, member in schedule.members {
+      if has_word_of(schedule, id, round, source) {
+        value < member.value or (value == member.value and owner <= source)
+      }
+    }
+}
+
+// Each decision is the best that its node had heard of when it decided.
+pub spec fn decide_best_heard(schedule: Schedule, nodes: [Node?]) -> Bool {
+  every id in 0..nodes.size {
+    if nodes[id]?.decision is some(decision) {
+      is_best_heard(schedule, id, decision.round, decision.value, decision.owner)
+    }
+  }
+}
+
 // What holds of every node after every round, however many have crashed.
 pub spec fn is_sound(schedule: Schedule, round: Int, nodes: [Node?]) -> Bool {
   nodes.size == schedule.members.size
@@ -37,12 +67,13 @@ pub spec fn is_sound_node(schedule: Schedule, round: Int, id: Int, node: Node) -
   node.limit == schedule.limit
     and node.round == round
     and node.waste >= 0
-    and is_starting_value(schedule, node.value)
+    and started_with(schedule, node.owner, node.value)
     and knows_who_was_silent(schedule, round, id, node)
     and (every other in node.crashed { not is_alive(schedule, other, round) })
     and (every other in node.told { node.crashed.has(other) })
     and match node.decision {
-      some(decision) => is_starting_value(schedule, decision.value) and decision.round <= round
+      some(decision) =>
+        started_with(schedule, decision.owner, decision.value) and decision.round <= round
       none => round < schedule.limit + 1 - node.waste
     }
 }
@@ -54,11 +85,12 @@ pub spec fn knows_who_was_silent(schedule: Schedule, round: Int, id: Int, node: 
     }
 }
 
-// Each node begins knowing only the limit and its own value.
+// Each node begins knowing only the limit, its own value and its place in the order.
 pub spec fn is_start(schedule: Schedule, nodes: [Node?]) -> Bool {
   is_sound(schedule, 0, nodes) and every id in 0..nodes.size {
     nodes[id] is some(node)
       and node.value == schedule.members[id].value
+      and node.owner == id
       and node.told.is_empty()
       and node.waste == 0
       and node.decision is none
@@ -100,13 +132,14 @@ pub spec fn has_lowest_value(
 ) -> Bool {
   (every from in 0..before.size {
     if gets_through(schedule, from, id, round) and before[from] is some(sender) {
-      node.value <= sender.value
+      (node.value, node.owner) <= (sender.value, sender.owner)
     }
   })
     and any from in 0..before.size {
       gets_through(schedule, from, id, round)
         and before[from] is some(sender)
         and node.value == sender.value
+        and node.owner == sender.owner
     }
 }
 
@@ -165,7 +198,7 @@ pub spec fn nobody_has_decided(nodes: [Node?]) -> Bool {
   }
 }
 
-// Every live node has decided in this very round, and all on one value.
+// Every live node has decided in this very round, and all on one value and one owner.
 pub spec fn decide_together(round: Int, nodes: [Node?]) -> Bool {
   every slot in nodes {
     every other_slot in nodes {

@@ -3,8 +3,8 @@
 // No node's waste is ever above the true waste, so nobody decides early. The true waste is the peak
 // of a lead: discovered crashes minus rounds. The lead only falls in a clean round, which discovers
 // no crash. All survivors of a clean round heard the same senders, so from then on they have the
-// same value, and they all know the peak. Within the limit, the deadline can't come while the lead
-// is still at its peak.
+// same value and owner, and they all know the peak. Within the limit, the deadline can't come while
+// the lead is still at its peak.
 import ./node { Node }
 import ./promises {
   crashed_by, decide_together, discovered, follows_from_messages, gets_through, is_alive,
@@ -43,7 +43,9 @@ spec fn are_settled(waste: Int, nodes: [Node?]) -> Bool {
 spec fn share_a_value(nodes: [Node?]) -> Bool {
   every slot in nodes {
     every other_slot in nodes {
-      if slot is some(node) and other_slot is some(other) { node.value == other.value }
+      if slot is some(node) and other_slot is some(other) {
+        node.value == other.value and node.owner == other.owner
+      }
     }
   }
 }
