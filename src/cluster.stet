@@ -87,6 +87,8 @@ pub fn run(schedule: Schedule) -> List<Snapshot> {
 
     // A node's value came to it along a chain of messages.
     invariant attained.hold_heard_values(schedule, history.size - 1, history[history.size - 1])
+
+    // It has word of no lower value, and of no earlier owner of its own.
     invariant owners.hold_best_heard(schedule, history.size - 1, history[history.size - 1])
     invariant if is_within_limit(schedule, history.size - 1) {
       every past in 0..history.size - 1 { nobody_has_decided(history[past]) }

@@ -1,7 +1,7 @@
 // Why a node names the earliest owner that it has word of, although each message names just one.
 // What it has word of is what its senders had, so the best of their bests is the best of all.
 import ./node { Node }
-import ./promises { decide_best_heard, has_lowest_value, is_best_heard, is_next_round, is_sound }
+import ./promises { decide_best_heard, is_best_heard, is_next_round, is_sound }
 import ./schedule { Schedule }
 
 pub spec fn hold_best_heard(schedule: Schedule, round: Int, nodes: [Node?]) -> Bool {
@@ -18,14 +18,5 @@ pub proof fn best_stays_held(schedule: Schedule, round: Int, before: [Node?], af
 
   prove every id in 0..after.size {
     if after[id] is some(node) { is_best_heard(schedule, id, round, node.value, node.owner) }
-  } by {
-    if after[id] is some(node) { lowest_is_best(schedule, round, before, id, node) }
   }
-}
-
-proof fn lowest_is_best(schedule: Schedule, round: Int, before: [Node?], id: Int, node: Node) {
-  require round >= 1, is_sound(schedule, round - 1, before)
-  require hold_best_heard(schedule, round - 1, before)
-  require has_lowest_value(schedule, round, before, id, node)
-  claim is_best_heard(schedule, id, round, node.value, node.owner)
 }
