@@ -116,7 +116,8 @@ round 3 is 276.
 
 ## What each node does
 
-In every round it sends everyone its value and the crashes that it knows of. Then it works out:
+In every round it sends everyone its value, whose value that is, and the crashes that it knows of.
+Then it works out:
 
 | Column | Meaning |
 |-|-|
@@ -125,6 +126,12 @@ In every round it sends everyone its value and the crashes that it knows of. The
 | was told of | The crashes named in this round's messages, its own included. |
 | waste | The most that discovered crashes have outrun the rounds. In round r, that's the greatest of its earlier waste, (number it knows crashed) − r, and (number it was told of) − (r − 1). |
 | deadline | limit + 1 − waste. When that round ends, it decides its value. |
+| decision | That value, its *owner* and the round. The owner is the node that started with the value, even if it has since crashed. |
+
+If several nodes started with the value, the owner is the one whose `starts with` line is earliest,
+of those that the deciding node has word of, even at second hand. So if Ada and Bob both start with
+3, and Ada crashes in round 1 reaching nobody, the survivors decide Bob's 3. They can't know what
+Ada had.
 
 The idea is from Dwork and Moses, *Knowledge and Common Knowledge in a Byzantine Environment: Crash
 Failures* (1990). Keeping the survivors' values apart costs one newly discovered crash in every
@@ -139,16 +146,20 @@ and chains starts in src/chains.stet.
 `run` in src/cluster.stet):
 - The run ends as soon as no live node is undecided, so a later crash can't count against the limit.
 - If no more nodes have crashed than the limit when the run ends, there are survivors, and they all
-  decide the same value in the same round. Nobody decides before it.
+  decide the same value, with the same owner, in the same round. Nobody decides before it.
 - That round is exactly limit + 1 − waste, where the waste is worked out from the schedule itself.
   Each survivor ends with that same waste, so its last deadline is the round in which it decides.
 - In that round, it's common knowledge that some node started with the decided value.
 - In no earlier round is that common knowledge of any value, as long as the limit leaves two
   survivors (and there are fewer than 2³² nodes). If it leaves just one, it can come sooner.
-- However many crash, every survivor has decided by round limit + 1, on a value that some node
-  started with.
-- A node begins with just its own value and the limit, and its state after a round follows from its
-  earlier state and the messages that reached it. It never takes a live node for crashed.
+- However many crash, every survivor has decided by round limit + 1, and the node that a decision
+  names really started with its value.
+- That value is the lowest start of all the nodes from which a chain of messages had reached the
+  deciding node, and its owner is the earliest of them that started with it. So the order of the
+  nodes only breaks ties.
+- A node begins with just its own value, its place in the order and the limit. Its state after a
+  round follows from its earlier state and the messages that reached it. It never takes a live node
+  for crashed.
 
 Common knowledge is defined in src/knowledge.stet, without the nodes' rules. A survivor knows a fact
 if it holds under every schedule that the survivor couldn't tell from the real one, even if every
@@ -159,6 +170,7 @@ the same limit, and keep to it.
 - No input makes it panic, though a large one can run it out of memory.
 - Whenever it closes with "Every survivor decides", the value, round and waste that go into those
   sentences make the sum right, and the common knowledge real. Their wording is only tested.
+- A decision that's written out, there or in a table, has an owner that started with its value.
 - It warns that the limit is broken only if it is. What it then says of the survivors is only
   tested.
 - If the lines that it has read are accepted, the schedule has just their limit, names and values.
