@@ -154,9 +154,8 @@ and chains starts in src/chains.stet.
   survivors (and there are fewer than 2³² nodes). If it leaves just one, it can come sooner.
 - However many crash, every survivor has decided by round limit + 1, and the node that a decision
   names really started with its value.
-- That value is the lowest start of all the nodes from which a chain of messages had reached the
-  deciding node, and its owner is the earliest of them that started with it. So the order of the
-  nodes only breaks ties.
+- A node decides the lowest starting value that it has word of, even at second hand. The owner is
+  the earliest node that it has heard started with that value. So the nodes' order only breaks ties.
 - A node begins with just its own value, its place in the order and the limit. Its state after a
   round follows from its earlier state and the messages that reached it. It never takes a live node
   for crashed.
@@ -166,16 +165,15 @@ if it holds under every schedule that the survivor couldn't tell from the real o
 message had carried all that its sender had seen. Those schedules have the same number of nodes and
 the same limit, and keep to it.
 
-**Proved** of the command:
+**Proved** of the command (reading the text and printing the answers are only tested, as listed below):
 - No input makes it panic, though a large one can run it out of memory.
-- Whenever it closes with "Every survivor decides", the value, round and waste that go into those
-  sentences make the sum right, and the common knowledge real. Their wording is only tested.
-- A decision that's written out, there or in a table, has an owner that started with its value.
-- It warns that the limit is broken only if it is. What it then says of the survivors is only
-  tested.
-- If the lines that it has read are accepted, the schedule has just their limit, names and values.
-  Each crash goes to the node that its line names, with that round and those listeners, and no other
-  node crashes.
+- The numbers that go into "Every survivor decides" are right: the round is limit + 1 − waste, and
+  it's then common knowledge that some node started with the value.
+- Each decision that goes into the report has an owner that started with its value.
+- It never warns of a broken limit when the run has kept to it.
+- Once the lines have been read, putting them together into a schedule loses and changes nothing.
+  The limit, names and values stay as they were read. Each crash goes to the node that it names,
+  with its round and listeners, and no other node crashes.
 
 **Proved** of `--depth` and `--why`, by the same definition of knowledge (the claims in
 src/inquiry.stet, and on `knowers` and `so_far` in src/chains.stet):
@@ -190,19 +188,22 @@ src/inquiry.stet, and on `knowers` and `so_far` in src/chains.stet):
 - The nodes that are found for "known by" are just the live ones that know the fact.
 
 **Only tested:**
-- How those depths, nodes and chains are written out, with their marks. Also which values a chain
-  uses, which listeners it leaves out, and that each step has the fewest marks and then the earliest
-  node. Random runs are compared with a plain model that lists every world, for up to 4 nodes with
-  any limit, and 5 nodes with a limit up to 1.
+- How `--depth` and `--why` print their answers, with marks such as `# changed`. Also which values a
+  chain uses, which listeners it leaves out, and that each step has the fewest marks and then the
+  earliest node. Random runs are compared with a plain model that lists every possible schedule, for
+  up to 4 nodes with any limit, and 5 nodes with a limit up to 1.
 - That the search ends, and within 10 seconds. A script times the largest case.
-- Reading the text: its lines, words and numbers, which spellings count as one name, and that a good
-  schedule is accepted. Random schedules are written in many layouts and spellings and read back,
-  and each kind of mistake is checked for its message.
-- The tables, and the rest of the report. Whole reports are compared with a plain model's on random
-  schedules, within the limit and past it, with names that are long or not ASCII. Each example's
-  output is beside it in examples/, and is checked in full.
+- Reading the text: that each line is read as it's written, that the nodes' order is that of their
+  `starts with` lines, which spellings count as one name, and that a good schedule is accepted.
+  Random schedules are written in many layouts and spellings and read back, and each kind of mistake
+  is checked for its message.
+- Printing the report: that the tables and the closing lines show what the nodes really hold and
+  decide, with the right names, and that a run past the limit always gets its warning and the right
+  sentence after it. Whole reports are compared with a plain model's on random schedules, within the
+  limit and past it, with names that are long or not ASCII. Each example's output is beside it in
+  examples/, and is checked in full.
 - The exit codes.
 
-As a check on the definition, a test also works out common knowledge in its own way. It lists every
-world with values 0 and 1 for eight small clusters, up to 4 nodes with a limit of 2 and 5 nodes with
-a limit of 1.
+As a check on the definition of common knowledge, a test also works it out in its own way. It lists
+every schedule with values 0 and 1 for eight small clusters, up to 4 nodes with a limit of 2 and 5
+nodes with a limit of 1.
