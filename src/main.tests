@@ -398,3 +398,44 @@ test "the report before the depths names an owner, even one that has crashed" wi
     expect run_command("--depth", input: schedule) == CommandResult { stdout: expected }
   })
 }
+
+test "if the limit leaves one survivor, the report says that 'now' may be late" with scenarios {
+  expected = """
+    2 nodes, and a limit of 1 crash.
+
+    Start
+      node  value  knows crashed  was told of  waste  deadline  decision
+      Ada   7      -              -            0      2         -
+      Bob   5      -              -            0      2         -
+
+    Round 1
+      node  value  knows crashed  was told of  waste  deadline  decision
+      Ada   5      -              -            0      2         -
+      Bob   5      -              -            0      2         -
+      Discovered by at least one survivor: 0 crashes in 1 round.
+
+    Round 2
+      node  value  knows crashed  was told of  waste  deadline  decision
+      Ada   5      -              -            0      2         Bob's 5 in round 2
+      Bob   5      -              -            0      2         Bob's 5 in round 2
+      Discovered by at least one survivor: 0 crashes in 2 rounds.
+
+    Every survivor decides Bob's 5 in round 2 (limit 1 + 1 - waste 0).
+    It is now common knowledge that some node started with 5:
+    every survivor knows it, knows that every survivor knows it, and so on without end.
+    The limit lets all but one node crash, so this may have been common knowledge sooner.
+
+    """
+  with_tool(() => {
+    expect run_command("", input: two_nodes) == CommandResult { stdout: expected }
+    expect run_command("--depth", input: two_nodes).stdout.starts_with("{expected}\nHow deeply")
+  })
+}
+
+test "a single node is told that too, but not past the limit" with scenarios {
+  alone = "limit 0\nAda starts with 1\n"
+  with_tool(() => {
+    expect conclusion(alone).ends_with("so this may have been common knowledge sooner.\n")
+    expect not conclusion(alone + "Ada crashes in round 1 reaching nobody").contains("sooner")
+  })
+}
