@@ -1,7 +1,8 @@
 // Tells the story of a run: a table for each round, and then what came of it.
 import unicode
 import ./cluster { Snapshot }
-import ./knowledge { is_common_knowledge }
+import ./knowledge { fits_in_a_set, is_common_knowledge }
+import ./no_sooner
 import ./node { Decision, Node, NodeId }
 import ./promises { decide_together, is_sound, is_within_limit, started_with, true_waste }
 import ./schedule { Schedule }
@@ -120,11 +121,18 @@ fn verdict(schedule: Schedule, last_round: Int, nodes: [Node?]) -> Text {
 
 fn announce(schedule: Schedule, decision: Decision, waste: Int) -> Text {
   // These sentences may only be printed where they're true.
+  proved require is_within_limit(schedule, decision.round)
   proved require started_with(schedule, decision.owner, decision.value)
   proved require waste == true_waste(schedule, decision.round)
   proved require decision.round == schedule.limit + 1 - waste
   proved require is_common_knowledge(schedule, decision.round, decision.value)
 
+  // A reader takes "now" for "only now", so that has to be true wherever nothing more is said.
+  claim if result.ends_with("without end.\n") and fits_in_a_set(schedule) {
+    every round in 0..decision.round { not is_common_knowledge(schedule, round, decision.value) }
+  }
+
+  proof no_sooner.nothing_is_common_before(schedule, decision.round)
   sum = "limit {schedule.limit} + 1 - waste {waste}"
   """
     Every survivor decides {describe_decision(schedule, decision)} ({sum}).

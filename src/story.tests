@@ -106,15 +106,23 @@ fn printed_round(schedule: Schedule, rows: [Row], round: Int) -> Text {
   out + printed_table(schedule, rows) + "  Discovered by at least one survivor: {tally}.\n"
 }
 
+fn printed_agreement(schedule: Schedule, rows: [Row], round: Int) -> Text {
+  (_, _, owner) = rows[0].decision else panic("the run has ended")
+  value = rows[0].value
+  var out = "Every survivor decides {owner}'s {value} in round {round} "
+  out += "(limit {schedule.limit} + 1 - waste {schedule.limit + 1 - round}).\n"
+  out += "It is now common knowledge that some node started with {value}:\n"
+  out += "every survivor knows it, knows that every survivor knows it, and so on without end.\n"
+  if schedule.members.size - schedule.limit == 1 {
+    out += "The limit lets all but one node crash, so this may have been common knowledge sooner.\n"
+  }
+
+  out
+}
+
 fn printed_ending(schedule: Schedule, rows: [Row], round: Int) -> Text {
   crashed = schedule.members.size - rows.size
-  if crashed <= schedule.limit {
-    (_, _, owner) = rows[0].decision else panic("the run has ended")
-    return "Every survivor decides {owner}'s {rows[0].value} in round {round} "
-      + "(limit {schedule.limit} + 1 - waste {schedule.limit + 1 - round}).\n"
-      + "It is now common knowledge that some node started with {rows[0].value}:\n"
-      + "every survivor knows it, knows that every survivor knows it, and so on without end.\n"
-  }
+  if crashed <= schedule.limit { return printed_agreement(schedule, rows, round) }
 
   crashes = counted(crashed, "crash", "es")
   warning = "With {crashes}, the limit of {schedule.limit} is broken, and agreement isn't promised."
@@ -170,6 +178,7 @@ test "the random schedules reach every kind of ending" {
     "waste 1)",
     "waste 2)",
     "waste 3)",
+    "common knowledge sooner",
     "The run ends before",
     "Nobody survives",
     "happen to agree",
