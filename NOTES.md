@@ -14,7 +14,8 @@ While no more nodes have crashed than the limit:
 3. That round is the limit plus one, less the most that discovered crashes ever outran the rounds.
    It's every survivor's deadline by then.
 4. In that round it's common knowledge that some node started with the decided value. If the limit
-   leaves two survivors, that isn't common knowledge of any value sooner.
+   leaves two survivors, that isn't common knowledge of any value sooner. If it leaves one, the
+   report says that it may have been, however many really crash, and even of a single node.
 
 However many crash:
 

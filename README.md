@@ -46,6 +46,11 @@ After a table of the start, it prints:
     It is now common knowledge that some node started with 3:
     every survivor knows it, knows that every survivor knows it, and so on without end.
 
+If the limit is one less than the number of nodes, "now" needn't mean "only now", so a run that
+keeps to it ends with one more line:
+
+    The limit lets all but one node crash, so this may have been common knowledge sooner.
+
 | In examples/ | What it shows |
 |-|-|
 | burst.txt | Three crashes in one round save two rounds. |
@@ -169,6 +174,8 @@ the same limit, and keep to it.
 - No input makes it panic, though a large one can run it out of memory.
 - The numbers that go into "Every survivor decides" are right: the round is limit + 1 − waste, and
   it's then common knowledge that some node started with the value.
+- If the closing sentences stop at "without end.", that wasn't common knowledge in any earlier round
+  (given fewer than 2³² nodes).
 - Each decision that goes into the report has an owner that started with its value.
 - It never warns of a broken limit when the run has kept to it.
 - Once the lines have been read, putting them together into a schedule loses and changes nothing.

@@ -134,12 +134,15 @@ fn announce(schedule: Schedule, decision: Decision, waste: Int) -> Text {
 
   proof no_sooner.nothing_is_common_before(schedule, decision.round)
   sum = "limit {schedule.limit} + 1 - waste {waste}"
-  """
+  sentences = """
     Every survivor decides {describe_decision(schedule, decision)} ({sum}).
     It is now common knowledge that some node started with {decision.value}:
     every survivor knows it, knows that every survivor knows it, and so on without end.
 
     """
+  if schedule.limit < schedule.members.size - 1 { return sentences }
+  sentences
+    + "The limit lets all but one node crash, so this may have been common knowledge sooner.\n"
 }
 
 fn warning(schedule: Schedule, last_round: Int) -> Text {
