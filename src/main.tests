@@ -439,3 +439,193 @@ test "a single node is told that too, but not past the limit" with scenarios {
     expect not conclusion(alone + "Ada crashes in round 1 reaching nobody").contains("sooner")
   })
 }
+
+test "the report says why a tie passed over a node" with scenarios {
+  schedule = """
+    limit 1
+    Ada starts with 3
+    Bob starts with 3
+    Cy starts with 5
+    Ada crashes in round 1 reaching nobody
+    """
+  expected = """
+    3 nodes, and a limit of 1 crash.
+
+    Start
+      node  value  knows crashed  was told of  waste  deadline  decision
+      Ada   3      -              -            0      2         -
+      Bob   3      -              -            0      2         -
+      Cy    5      -              -            0      2         -
+
+    Round 1
+      Ada crashes, reaching nobody.
+      node  value  knows crashed  was told of  waste  deadline  decision
+      Bob   3      Ada            -            0      2         -
+      Cy    3      Ada            -            0      2         -
+      Discovered by at least one survivor: 1 crash in 1 round.
+
+    Round 2
+      node  value  knows crashed  was told of  waste  deadline  decision
+      Bob   3      Ada            Ada          0      2         Bob's 3 in round 2
+      Cy    3      Ada            Ada          0      2         Bob's 3 in round 2
+      Discovered by at least one survivor: 1 crash in 2 rounds.
+
+    Every survivor decides Bob's 3 in round 2 (limit 1 + 1 - waste 0).
+    Ada also started with 3, but word of that reached no survivor.
+    It is now common knowledge that some node started with 3:
+    every survivor knows it, knows that every survivor knows it, and so on without end.
+
+    """
+  with_tool(() => {
+    expect run_command("", input: schedule) == CommandResult { stdout: expected }
+  })
+}
+
+test "each node before the owner gets a line, even if its word got part of the way" with scenarios {
+  schedule = """
+    limit 4
+    Ada starts with 3
+    Bob starts with 3
+    Cy starts with 3
+    Dee starts with 5
+    Eve starts with 3
+    Ada crashes in round 1 reaching Dee
+    Bob crashes in round 1 reaching nobody
+    Dee crashes in round 2 reaching nobody
+    Eve crashes in round 9 reaching nobody
+    """
+  expected = """
+    5 nodes, and a limit of 4 crashes.
+
+    Start
+      node  value  knows crashed  was told of  waste  deadline  decision
+      Ada   3      -              -            0      5         -
+      Bob   3      -              -            0      5         -
+      Cy    3      -              -            0      5         -
+      Dee   5      -              -            0      5         -
+      Eve   3      -              -            0      5         -
+
+    Round 1
+      Ada crashes, reaching Dee.
+      Bob crashes, reaching nobody.
+      node  value  knows crashed  was told of  waste  deadline  decision
+      Cy    3      Ada, Bob       -            1      4         -
+      Dee   3      Bob            -            0      5         -
+      Eve   3      Ada, Bob       -            1      4         -
+      Discovered by at least one survivor: 2 crashes in 1 round.
+
+    Round 2
+      Dee crashes, reaching nobody.
+      node  value  knows crashed  was told of  waste  deadline  decision
+      Cy    3      Ada, Bob, Dee  Ada, Bob     1      4         -
+      Eve   3      Ada, Bob, Dee  Ada, Bob     1      4         -
+      Discovered by at least one survivor: 3 crashes in 2 rounds.
+
+    Round 3
+      node  value  knows crashed  was told of    waste  deadline  decision
+      Cy    3      Ada, Bob, Dee  Ada, Bob, Dee  1      4         -
+      Eve   3      Ada, Bob, Dee  Ada, Bob, Dee  1      4         -
+      Discovered by at least one survivor: 3 crashes in 3 rounds.
+
+    Round 4
+      node  value  knows crashed  was told of    waste  deadline  decision
+      Cy    3      Ada, Bob, Dee  Ada, Bob, Dee  1      4         Cy's 3 in round 4
+      Eve   3      Ada, Bob, Dee  Ada, Bob, Dee  1      4         Cy's 3 in round 4
+      Discovered by at least one survivor: 3 crashes in 4 rounds.
+
+    The run ends before Eve's crash in round 9.
+    Every survivor decides Cy's 3 in round 4 (limit 4 + 1 - waste 1).
+    Ada also started with 3, but word of that reached no survivor.
+    Bob also started with 3, but word of that reached no survivor.
+    It is now common knowledge that some node started with 3:
+    every survivor knows it, knows that every survivor knows it, and so on without end.
+    The limit lets all but one node crash, so this may have been common knowledge sooner.
+
+    """
+  with_tool(() => {
+    expect run_command("", input: schedule) == CommandResult { stdout: expected }
+  })
+}
+
+test "a crashed owner and the nodes after it get no line" with scenarios {
+  schedule = """
+    \u{feff}limit 2
+    Ada starts with 3 # pasted\u{200b}
+    Bob starts with 3
+    Cy starts with 5
+    Dee starts with 3
+    Ada crashes in round 1 reaching Cy\u{200b}
+    Dee crashes in round 1 reaching nobody
+    """
+  expected = """
+    4 nodes, and a limit of 2 crashes.
+
+    Start
+      node  value  knows crashed  was told of  waste  deadline  decision
+      Ada   3      -              -            0      3         -
+      Bob   3      -              -            0      3         -
+      Cy    5      -              -            0      3         -
+      Dee   3      -              -            0      3         -
+
+    Round 1
+      Ada crashes, reaching Cy.
+      Dee crashes, reaching nobody.
+      node  value  knows crashed  was told of  waste  deadline  decision
+      Bob   3      Ada, Dee       -            1      2         -
+      Cy    3      Dee            -            0      3         -
+      Discovered by at least one survivor: 2 crashes in 1 round.
+
+    Round 2
+      node  value  knows crashed  was told of  waste  deadline  decision
+      Bob   3      Ada, Dee       Ada, Dee     1      2         Ada's 3 in round 2
+      Cy    3      Ada, Dee       Ada, Dee     1      2         Ada's 3 in round 2
+      Discovered by at least one survivor: 2 crashes in 2 rounds.
+
+    Every survivor decides Ada's 3 in round 2 (limit 2 + 1 - waste 1).
+    It is now common knowledge that some node started with 3:
+    every survivor knows it, knows that every survivor knows it, and so on without end.
+
+    How deeply is it known that some node started with 3?
+      round  known by       depth
+      0      Ada, Bob, Dee  0
+      1      Bob, Cy        2
+      2      Bob, Cy        without end
+
+    """
+  with_tool(() => {
+    expect run_command("--depth", input: schedule) == CommandResult { stdout: expected }
+  })
+}
+
+test "past the limit, a node that a tie passed over gets no line" with scenarios {
+  schedule = """
+    limit 0
+    Ada starts with 3
+    Bob starts with 3
+    Cy starts with 5
+    Ada crashes in round 1 reaching nobody
+    """
+  expected = """
+    3 nodes, and a limit of 0 crashes.
+
+    Start
+      node  value  knows crashed  was told of  waste  deadline  decision
+      Ada   3      -              -            0      1         -
+      Bob   3      -              -            0      1         -
+      Cy    5      -              -            0      1         -
+
+    Round 1
+      Ada crashes, reaching nobody.
+      node  value  knows crashed  was told of  waste  deadline  decision
+      Bob   3      Ada            -            0      1         Bob's 3 in round 1
+      Cy    3      Ada            -            0      1         Bob's 3 in round 1
+      Discovered by at least one survivor: 1 crash in 1 round.
+
+    With 1 crash, the limit of 0 is broken, and agreement isn't promised.
+    The survivors happen to agree on 3 in round 1.
+
+    """
+  with_tool(() => {
+    expect run_command("", input: schedule) == CommandResult { stdout: expected }
+  })
+}
