@@ -4,7 +4,7 @@ import random
 import ./cluster
 import ./report
 import ./samples { name_widths, random_schedule }
-import ./schedule { Member, Schedule }
+import ./schedule { Crash, Member, Schedule }
 
 // A live node after a round. Crashes are listed by name, in the order of the nodes.
 data Row {
@@ -111,6 +111,13 @@ fn printed_agreement(schedule: Schedule, rows: [Row], round: Int) -> Text {
   value = rows[0].value
   var out = "Every survivor decides {owner}'s {value} in round {round} "
   out += "(limit {schedule.limit} + 1 - waste {schedule.limit + 1 - round}).\n"
+  for id, member in schedule.members {
+    if member.name == owner { break }
+    if member.value != value { continue }
+    expect rows.all(row => not row.sources.has(id))
+    out += "{member.name} also started with {value}, but word of that reached no survivor.\n"
+  }
+
   out += "It is now common knowledge that some node started with {value}:\n"
   out += "every survivor knows it, knows that every survivor knows it, and so on without end.\n"
   if schedule.members.size - schedule.limit == 1 {
@@ -178,6 +185,7 @@ test "the random schedules reach every kind of ending" {
     "waste 1)",
     "waste 2)",
     "waste 3)",
+    "reached no survivor",
     "common knowledge sooner",
     "The run ends before",
     "Nobody survives",
@@ -186,4 +194,28 @@ test "the random schedules reach every kind of ending" {
     "different values",
   ]
   for ending in endings { expect stories.any(story => story.contains(ending)) }
+}
+
+test "however two early nodes of a tie crash, just those that were passed over get a line" {
+  var crashes: List<Crash?> = [none]
+  for round in 1..=2 {
+    for listeners in 0..16 {
+      reaches = Set.of([0, 1, 2, 3].filter(id => ((listeners >> id) & 1) == 1))
+      crashes.push(Crash { round, reaches })
+    }
+  }
+
+  second_value = each(3, 5)
+  for first in crashes {
+    for second in crashes {
+      members: List<Member> = [
+        Member { name: "Erdo\u{30b}s", value: 3, crash: first },
+        Member { name: "Bob", value: second_value, crash: second },
+        Member { name: "Cy", value: 3 },
+        Member { name: "Dee", value: 3 },
+      ]
+      schedule = Schedule { limit: 2, members }
+      expect report.describe(schedule, cluster.run(schedule)) == model_story(schedule)
+    }
+  }
 }
