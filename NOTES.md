@@ -1,11 +1,7 @@
 # Notes
 
 ## Open questions
-- Is "the earliest that the node has heard of" right for a tie? The ticket "Decide whose value it is"
-  asks for the earliest of all the nodes that started with the value. But say that Ada and Bob both
-  start with 3, and Ada crashes in round 1 reaching nobody. No message shows what Ada had, so naming
-  her would break rule 7. That rule is kept, and the survivors decide Bob's 3. Wherever word of the
-  earliest has reached the deciding node, even at second hand, it's named as the ticket asks.
+None.
 
 ## Rules that must always hold
 While no more nodes have crashed than the limit:
@@ -31,6 +27,11 @@ With `--depth` and `--why`:
     its schedules and can't tell them apart, and nobody starts with the decided value in the last.
 11. A printed depth is the true one. The chain for that round has exactly one step more, and
     "without end" appears only for common knowledge.
+
+In what the command tells its user:
+
+12. Within the limit, the report says that word of a node's value reached no survivor only when
+    that's true, and says it of every earlier node that the tie passed over.
 
 ## Other rules
 - Of the nodes that started with the decided value, a decision names the earliest from which a chain

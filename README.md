@@ -136,7 +136,10 @@ Then it works out:
 If several nodes started with the value, the owner is the one whose `starts with` line is earliest,
 of those that the deciding node has word of, even at second hand. So if Ada and Bob both start with
 3, and Ada crashes in round 1 reaching nobody, the survivors decide Bob's 3. They can't know what
-Ada had.
+Ada had. If the run keeps to the limit, the report explains that just after "Every survivor
+decides", with a line for each node before the owner that started with the value, in their order:
+
+    Ada also started with 3, but word of that reached no survivor.
 
 The idea is from Dwork and Moses, *Knowledge and Common Knowledge in a Byzantine Environment: Crash
 Failures* (1990). Keeping the survivors' values apart costs one newly discovered crash in every
@@ -177,7 +180,10 @@ the same limit, and keep to it.
 - If the closing sentences stop at "without end.", that wasn't common knowledge in any earlier round
   (given fewer than 2³² nodes).
 - Each decision that goes into the report has an owner that started with its value.
-- It never warns of a broken limit when the run has kept to it.
+- A node goes into an "also started with" line only if it started with the decided value, and no
+  chain of messages led from it to any survivor. The nodes that are found for those lines are just
+  the ones before the owner that started with that value.
+ of a broken limit when the run has kept to it.
 - Once the lines have been read, putting them together into a schedule loses and changes nothing.
   The limit, names and values stay as they were read. Each crash goes to the node that it names,
   with its round and listeners, and no other node crashes.

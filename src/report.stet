@@ -4,7 +4,10 @@ import ./cluster { Snapshot }
 import ./knowledge { fits_in_a_set, is_common_knowledge }
 import ./no_sooner
 import ./node { Decision, Node, NodeId }
-import ./promises { decide_together, is_sound, is_within_limit, started_with, true_waste }
+import ./promises {
+  decide_best_heard, decide_together, has_word_of, is_alive, is_best_heard, is_sound,
+  is_within_limit, started_with, true_waste,
+}
 import ./schedule { Schedule }
 
 const headings: List<Text> = [
@@ -16,6 +19,7 @@ pub spec fn ends_as_promised(schedule: Schedule, last: Int, nodes: [Node?]) -> B
   if not is_within_limit(schedule, last) { return true }
   (any slot in nodes { slot is not none })
     and decide_together(last, nodes)
+    and decide_best_heard(schedule, nodes)
     and last == schedule.limit + 1 - true_waste(schedule, last)
     and every slot in nodes {
       if slot is some(node) and node.decision is some(decision) {
@@ -107,6 +111,7 @@ fn late_crashes(schedule: Schedule, last_round: Int) -> Text {
 }
 
 fn verdict(schedule: Schedule, last_round: Int, nodes: [Node?]) -> Text {
+  proved require is_sound(schedule, last_round, nodes)
   proved require ends_as_promised(schedule, last_round, nodes)
 
   alive = survivors(nodes)
@@ -126,6 +131,11 @@ fn announce(schedule: Schedule, decision: Decision, waste: Int) -> Text {
   proved require waste == true_waste(schedule, decision.round)
   proved require decision.round == schedule.limit + 1 - waste
   proved require is_common_knowledge(schedule, decision.round, decision.value)
+  proved require every survivor in 0..schedule.members.size {
+    if is_alive(schedule, survivor, decision.round) {
+      is_best_heard(schedule, survivor, decision.round, decision.value, decision.owner)
+    }
+  }
 
   // A reader takes "now" for "only now", so that has to be true wherever nothing more is said.
   claim if result.ends_with("without end.\n") and fits_in_a_set(schedule) {
@@ -134,15 +144,43 @@ fn announce(schedule: Schedule, decision: Decision, waste: Int) -> Text {
 
   proof no_sooner.nothing_is_common_before(schedule, decision.round)
   sum = "limit {schedule.limit} + 1 - waste {waste}"
-  sentences = """
-    Every survivor decides {describe_decision(schedule, decision)} ({sum}).
-    It is now common knowledge that some node started with {decision.value}:
-    every survivor knows it, knows that every survivor knows it, and so on without end.
+  var out = "Every survivor decides {describe_decision(schedule, decision)} ({sum}).\n"
+  for id in passed_over(schedule, decision) { out += describe_unheard(schedule, decision, id) }
+  out += "It is now common knowledge that some node started with {decision.value}:\n"
+  out += "every survivor knows it, knows that every survivor knows it, and so on without end.\n"
+  if schedule.limit == schedule.members.size - 1 {
+    out += "The limit lets all but one node crash, so this may have been common knowledge sooner.\n"
+  }
 
-    """
-  if schedule.limit < schedule.members.size - 1 { return sentences }
-  sentences
-    + "The limit lets all but one node crash, so this may have been common knowledge sooner.\n"
+  out
+}
+
+// The nodes that a reader of the first table would expect to win the tie, ahead of the owner.
+fn passed_over(schedule: Schedule, decision: Decision) -> List<NodeId> {
+  proved require started_with(schedule, decision.owner, decision.value)
+  claim every id in result {
+    id < decision.owner and started_with(schedule, id, decision.value)
+  }
+
+  claim every id in 0..decision.owner {
+    if started_with(schedule, id, decision.value) { result.has(id) }
+  }
+
+  earlier = List.filled_by(decision.owner, id => id)
+  earlier.filter(id => schedule.members[id].value == decision.value)
+}
+
+fn describe_unheard(schedule: Schedule, decision: Decision, id: NodeId) -> Text {
+  // This may only be said where it's true.
+  proved require started_with(schedule, id, decision.value)
+  proved require every survivor in 0..schedule.members.size {
+    if is_alive(schedule, survivor, decision.round) {
+      not has_word_of(schedule, survivor, decision.round, id)
+    }
+  }
+
+  name = schedule.members[id].name
+  "{name} also started with {decision.value}, but word of that reached no survivor.\n"
 }
 
 fn warning(schedule: Schedule, last_round: Int) -> Text {
