@@ -629,3 +629,28 @@ test "past the limit, a node that a tie passed over gets no line" with scenarios
     expect run_command("", input: schedule) == CommandResult { stdout: expected }
   })
 }
+
+test "a refusal names the invisible characters of its line" with scenarios {
+  (schedule, message) = each(
+    (
+      "limit 0\nAda starts with 3\u{200b}\n",
+      "line 2: '3\u{200b}' isn't a whole number that fits 64 bits"
+        + " (the line has an invisible character: U+200B)",
+    ),
+    (
+      "limit 1\nAda starts with 3\n\u{feff}# the second file\nBob starts with 2\n",
+      "line 3: expected a line such as 'Ada starts with 7'"
+        + " (the line has an invisible character: U+FEFF)",
+    ),
+    (
+      "limit 1\nAda starts with 3\nBob\u{200b} crashes in round 1 reaching no\u{ad}body\n"
+        + "Bob starts with 2\n",
+      "line 3: no node is called 'no\u{ad}body'"
+        + " (the line has invisible characters: U+200B, U+00AD)",
+    ),
+  )
+  with_tool(() => {
+    expect run_command("", input: schedule)
+      == CommandResult { exit_code: 1, stderr: "same-round: {message}\n" }
+  })
+}
