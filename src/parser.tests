@@ -81,6 +81,19 @@ fn respelled(edit rng: Rng, name: Str) -> Text {
   chars.map(c => "{c}").join("")
 }
 
+// What a refusal has to add about the invisible characters in this part of its line.
+fn hint(part: Str) -> Text {
+  var codes = List<Text>()
+  for c in part.chars {
+    code = Int(c).to_radix(16, 4).upper_ascii()
+    if unicode.is_default_ignorable(c) { codes.push_unique("U+{code}") }
+  }
+
+  if codes.is_empty() { return "" }
+  noun = if codes.size == 1 { "an invisible character" } else { "invisible characters" }
+  " (the line has {noun}: {codes.join(", ")})"
+}
+
 test "a schedule reads back as it was written, in any layout" (seed: u64) {
   var rng = random.new(seed)
   schedule = random_schedule(edit rng)
@@ -122,22 +135,25 @@ test "no spelling lets a node pass for another, or for no node at all" (seed: u6
   text = lines.join("\n")
   for member in schedule.members {
     twin = respelled(edit rng, member.name)
-    expect complaint("{text}\n{twin} starts with 0") == "line {lines.size + 1}: {twin} starts twice"
+    expect complaint("{text}\n{twin} starts with 0")
+      == "line {lines.size + 1}: {twin} starts twice{hint(twin)}"
   }
 
   name = respelled(edit rng, pick(edit rng, ["nobody", "-", "\u{200b}"]))
-  expect complaint(pair + "{name} starts with 0") == "line 4: a node can't be called '{name}'"
+  expect complaint(pair + "{name} starts with 0")
+    == "line 4: a node can't be called '{name}'{hint(name)}"
 }
 
 test "two nodes can't have one name in different spellings" {
   twin = each("Gödel\u{200b}", "\u{feff}Gödel", "Gödel\u{a0}", "Go\u{308}del")
   expect complaint("limit 0\nGödel starts with 1\n{twin} starts with 2")
-    == "line 3: {twin.trim_suffix("\u{a0}")} starts twice"
+    == "line 3: {twin.trim_suffix("\u{a0}")} starts twice{hint(twin)}"
 }
 
 test "a name can't look like nobody, a dash or a blank" {
   name = each("nobody\u{200b}", "-\u{ad}", "\u{200b}")
-  expect complaint(pair + "{name} starts with 1") == "line 4: a node can't be called '{name}'"
+  expect complaint(pair + "{name} starts with 1")
+    == "line 4: a node can't be called '{name}'{hint(name)}"
 }
 
 test "a schedule needs nodes, and a limit that leaves a survivor" {
@@ -171,6 +187,44 @@ test "a mistake is reported with its line" {
     ("Ada crashes in round 1 reaching Bob, nobody", "no node is called 'nobody'"),
   )
   expect complaint(pair + line) == "line 4: {reason}"
+}
+
+test "any refusal names its own line's invisible characters, and no others" (seed: u64) {
+  var rng = random.new(seed)
+  wrong_lines: List<Text> = [
+    "limit 1",
+    "Cy has 3",
+    "Ada starts with 1",
+    "nobody starts with 1",
+    "Cy starts with 1.5",
+    "Ada crashes in round 0 reaching Bob",
+    "Cy crashes in round 1 reaching Bob",
+    "Ada crashes in round 1 reaching Bob, Cy",
+    "Bob crashes in round 2 reaching Ada",
+  ]
+  for wrong_line in wrong_lines {
+    // Half go into the first word, where they don't hide the mistake that the line already has.
+    var chars = wrong_line.char_list()
+    for _ in 0..rng.below(4) {
+      invisible = [char_with(edit rng, "Default_Ignorable_Code_Point"), '\u{feff}', '\u{e0001}']
+      at = rng.below(pick(edit rng, [3, chars.size + 1]))
+      chars.insert(at, pick(edit rng, invisible))
+    }
+
+    line = chars.map(c => "{c}").join("")
+    text = "\u{feff}{pair}Bob\u{2060} crashes in round 1 reaching Ada\n"
+      + "{line}# pasted\u{2061}\nDee\u{2062} starts with 4"
+    message = complaint(text.replace("\n", pick(edit rng, line_ends)))
+    reason = message.strip_suffix(hint(line))
+    expect reason is some(rest) and rest.starts_with("line 5: ") and not rest.contains("U+")
+  }
+}
+
+test "only the byte order mark that begins the file goes unnamed" {
+  reason = "line 1: expected a line such as 'Ada starts with 7'"
+  expect complaint("\u{feff}Ada") == reason
+  expect complaint("\u{feff}\u{feff}Ada")
+    == "{reason} (the line has an invisible character: U+FEFF)"
 }
 
 test "blank lines and comments count towards a mistake's line" {
