@@ -32,6 +32,7 @@ In what the command tells its user:
 
 12. Within the limit, the report says that word of a node's value reached no survivor only when
     that's true, and says it of every earlier node that the tie passed over.
+13. A refused line's invisible characters, outside its comment, are always named.
 
 ## Other rules
 - Of the nodes that started with the decided value, a decision names the earliest from which a chain
@@ -51,6 +52,8 @@ In what the command tells its user:
   is printed as its `starts with` line has it.
 - A name can't be `nobody`, `-` or wholly invisible, or hold control characters or marks that change
   the direction of text.
+- "Invisible" means Unicode's default ignorable characters, for names and refusals alike. A refusal
+  names each once, in the order they first come. A byte order mark that begins the file isn't one.
 - A comma in a schedule counts as a space, and so does any of Unicode's, such as a no-break space.
 - A line, and its comment, ends at any of Unicode's line ends, such as a bare carriage return.
 - `--depth` and `--why` answer within 10 seconds. They refuse a run that breaks the limit, even if

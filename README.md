@@ -65,6 +65,9 @@ a mistake in the schedule, 2 for a wrong option, an unreadable file or a questio
 and 3 if output was lost. If the reader of a pipe stops early, as `head` does, it ends quietly with
 141.
 
+If a refused line has invisible characters outside its comment, as pasted text can, the message
+names each of them, as in "(the line has an invisible character: U+200B)".
+
 There's no cap on a cluster's size, but the whole run is held in memory. With a crash in every
 round, 100 nodes take a fifth of a second, 300 take 5 to 10 seconds and 500 MB, and 400 take half a
 minute and over 1 GB.
@@ -209,7 +212,8 @@ src/inquiry.stet, and on `knowers` and `so_far` in src/chains.stet):
 - Reading the text: that each line is read as it's written, that the nodes' order is that of their
   `starts with` lines, which spellings count as one name, and that a good schedule is accepted.
   Random schedules are written in many layouts and spellings and read back, and each kind of mistake
-  is checked for its message.
+  is checked for its message. So is the naming of invisible characters, with random ones put into
+  refused lines.
 - Printing the report: that the tables and the closing lines show what the nodes really hold and
   decide, with the right names, and that a run past the limit always gets its warning and the right
   sentence after it. Whole reports are compared with a plain model's on random schedules, within the

@@ -9,21 +9,41 @@ type Look = distinct Text
 fn look_of(name: Str) -> Look {
   var visible = ""
   for c in name.chars {
-    if not unicode.is_default_ignorable(c) { visible.push_char(c) }
+    if not is_invisible(c) { visible.push_char(c) }
   }
 
   Look(unicode.nfc(visible))
 }
 
-pub type Mistake = no_nodes | no_limit | on_line(Int, Text)
+fn is_invisible(c: Char) -> Bool { unicode.is_default_ignorable(c) }
+
+// The statement is what comes before any comment, with spaces for its commas.
+pub type Line { number: Int, statement: Text }
+
+pub type Mistake = no_nodes | no_limit | on_line(Line, Text)
 
 Mistake is Shown {
   fn text(self) -> Text {
     match self {
       :no_nodes => "there are no nodes: add a line such as 'Ada starts with 7'"
       :no_limit => "there is no crash limit: add a line such as 'limit 2'"
-      :on_line(line, reason) => "line {line}: {reason}"
+      :on_line(line, reason) => "line {line.number}: {reason}{line.note_on_invisibles()}"
     }
+  }
+}
+
+// Names each different invisible character, since the user can't see them to mend them.
+fn Line.note_on_invisibles(self) -> Text {
+  var found = Set<Char>()
+  for c in @statement.chars {
+    if is_invisible(c) { found.add(c) }
+  }
+
+  codes = found.map(c => "U+{Int(c).hex(4).upper_ascii()}").join(", ")
+  match found.size {
+    0 => ""
+    1 => " (the line has an invisible character: {codes})"
+    else => " (the line has invisible characters: {codes})"
   }
 }
 
@@ -42,16 +62,16 @@ type Draft {
     @ids.get(look_of(member.name)) == id and member.crash is none
   }
 
-type LimitLine { line: Int, count: Int }
-type CrashLine { line: Int, name: Text, round: Round, listeners: List<Text> }
+type LimitLine { line: Line, count: Int }
+type CrashLine { line: Line, name: Text, round: Round, listeners: List<Text> }
 
 pub fn parse(text: Str) -> Schedule {
   var draft = Draft {}
   plain = text.trim_prefix("\u{feff}").replace("\r\n", "\n")
-  for index, line in unicode.split_where(plain, is_line_end) {
-    (statement, _) = line.cut('#')
-    spaced = statement.replace(",", " ")
-    draft.add_line(index + 1, unicode.words(spaced))
+  for index, written in unicode.split_where(plain, is_line_end) {
+    (statement, _) = written.cut('#')
+    line = Line { number: index + 1, statement: statement.replace(",", " ") }
+    draft.add_line(line, unicode.words(line.statement))
   }
 
   draft.finish()
@@ -61,7 +81,7 @@ fn is_line_end(c: Char) -> Bool {
   c is '\n' | '\r' | '\u{b}' | '\u{c}' | '\u{85}' | '\u{2028}' | '\u{2029}'
 }
 
-fn Draft.add_line(edit self, line: Int, words: [Str]) {
+fn Draft.add_line(edit self, line: Line, words: [Str]) {
   match words {
     [] => {}
     ["limit", count] => {
@@ -104,7 +124,7 @@ fn is_name(word: Str) -> Bool {
     and not word.chars.any(c => c.is_unsafe_to_print())
 }
 
-fn number(line: Int, word: Str) -> Int {
+fn number(line: Line, word: Str) -> Int {
   word.to_int() else fail Mistake.on_line(line, "'{word}' isn't a whole number that fits 64 bits")
 }
 
@@ -167,7 +187,7 @@ fn Draft.finish(self) -> Schedule {
   Schedule { limit: limit.count, members }
 }
 
-fn Draft.id_of(self, line: Int, name: Str) -> NodeId {
+fn Draft.id_of(self, line: Line, name: Str) -> NodeId {
   claim if succeeds {
     0 <= result < @members.size and look_of(@members[result].name) == look_of(name)
   }
