@@ -27,9 +27,13 @@ expect_decision 80 2 "n1's 1 in round 41"
 expect_decision 50 50 "n1's 1 in round 32"
 
 if [ -w /dev/full ]; then
-  code=0
-  "$PROGRAM" < schedule.txt > /dev/full 2> err || code=$?
-  [ "$code" -eq 3 ] || { echo "lost output gave exit code $code"; exit 1; }
+  printf 'limit 0\nAda starts with 1\n' > small.txt
+  for words in "" small.txt "--depth small.txt" "--why 0 small.txt" --help -h; do
+    code=0
+    "$PROGRAM" $words < schedule.txt > /dev/full 2> err || code=$?
+    [ "$code" -eq 3 ] || { echo "lost output of '$words' gave exit code $code"; exit 1; }
+    grep -q "^same-round: output was lost: " err || { cat err; exit 1; }
+  done
 fi
 
 # A reader that stops early isn't a failure to complain of. This report is far larger than a pipe.
