@@ -31,6 +31,12 @@ data Options {
 Options is cli.Cli { file as "FILE", why as "--why ROUND" }
 
 fn main() -> u8 {
+  // All output goes through `io.with_stdout`, and gives 3 if it's lost. cli may not print the help.
+  claim if io.with_stdout failed _ { result == 3 }
+  claim never uses Stdout except [io.with_stdout, cli.read, cli.report]
+  claim before cli.read<Options>(_, _, _, _, prints_help) { not prints_help }
+  claim before cli.report(e) { e.reason is not :help }
+
   options = cli.read<Options>("same-round") catch e { return cli.report(e) }
   input = io.reader_or_stdin(options.file?.path()).read_all() catch e { return complain(2, "{e}") }
   text = input.utf8() else return complain(1, "the schedule isn't UTF-8")
