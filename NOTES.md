@@ -1,7 +1,9 @@
 # Notes
 
 ## Open questions
-None.
+- Is rule 14 only about standard output? It's read that way. If a refusal's message is lost because
+  standard error is on a full disk, the exit code is still 1 or 2, which is then the only sign of
+  what was wrong.
 
 ## Rules that must always hold
 While no more nodes have crashed than the limit:
@@ -33,6 +35,7 @@ In what the command tells its user:
 12. Within the limit, the report says that word of a node's value reached no survivor only when
     that's true, and says it of every earlier node that the tie passed over.
 13. A refused line's invisible characters, outside its comment, are always named.
+14. Output that's lost to a full disk always gives exit code 3, whatever was being printed.
 
 ## Other rules
 - Of the nodes that started with the decided value, a decision names the earliest from which a chain

@@ -178,6 +178,8 @@ the same limit, and keep to it.
 
 **Proved** of the command (reading the text and printing the answers are only tested, as listed below):
 - No input makes it panic, though a large one can run it out of memory.
+- All of its standard output, even the help, is written by one library function, and it exits with 3
+  whenever that function fails.
 - The numbers that go into "Every survivor decides" are right: the round is limit + 1 − waste, and
   it's then common knowledge that some node started with the value.
 - If the closing sentences stop at "without end.", that wasn't common knowledge in any earlier round
@@ -219,7 +221,8 @@ src/inquiry.stet, and on `knowers` and `so_far` in src/chains.stet):
   sentence after it. Whole reports are compared with a plain model's on random schedules, within the
   limit and past it, with names that are long or not ASCII. Each example's output is beside it in
   examples/, and is checked in full.
-- The exit codes.
+- The other exit codes, and that a full disk really makes the writing fail. A script tries that with
+  a report, `--depth`, `--why` and the help.
 
 As a check on the definition of common knowledge, a test also works it out in its own way. It lists
 every schedule with values 0 and 1 for eight small clusters, up to 4 nodes with a limit of 2 and 5

@@ -37,20 +37,29 @@ fn main() -> u8 {
   claim before cli.read<Options>(_, _, _, _, prints_help) { not prints_help }
   claim before cli.report(e) { e.reason is not :help }
 
-  options = cli.read<Options>("same-round") catch e { return cli.report(e) }
+  options = cli.read<Options>("same-round", prints_help: false) catch e {
+    if e.reason is :help { return print(e.help.map(line => "{line}\n").join("")) }
+    return cli.report(e)
+  }
+
   input = io.reader_or_stdin(options.file?.path()).read_all() catch e { return complain(2, "{e}") }
   text = input.utf8() else return complain(1, "the schedule isn't UTF-8")
   schedule = parser.parse(text) catch mistake { return complain(1, "{mistake}") }
 
   story = answer(options, schedule) catch refusal { return complain(2, "{refusal}") }
-  io.with_stdout(add => add(story)) catch e { return complain(3, "output was lost: {e}") }
-  0
+  print(story)
 }
 
 fn answer(options: Options, schedule: Schedule) -> Text {
   if options.why is some(round) { return Inquiry(schedule).why(round) }
   depths = if options.depth { "\n" + Inquiry(schedule).depth_table() } else { "" }
   report.describe(schedule, cluster.run(schedule)) + depths
+}
+
+// Returns the exit code.
+fn print(text: Str) -> u8 {
+  io.with_stdout(add => add(text)) catch e { return complain(3, "output was lost: {e}") }
+  0
 }
 
 fn complain(exit_code: u8, message: Str) -> u8 {

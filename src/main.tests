@@ -271,6 +271,14 @@ test "the help explains both options" with scenarios {
   })
 }
 
+test "--help and -h print the same whole lines, and succeed" with scenarios {
+  with_tool(() => {
+    help = run_command("--help").stdout
+    expect help.starts_with("usage: same-round [options] [FILE]\n") and help.ends_with("--help\n")
+    for option in ["--help", "-h"] { expect run_command(option) == CommandResult { stdout: help } }
+  })
+}
+
 test "a deciding node can name itself as the owner" with scenarios {
   (usual, _) = trio_depth.cut_text("\nHow deeply")
   with_tool(() => {
