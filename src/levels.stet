@@ -75,11 +75,13 @@ pub fn until_false(atlas: Atlas, real: World) -> List<Fact>? {
   }
 
   var levels: List<Fact> = [List.filled(atlas.patterns.size, nonempty_sets)]
-  proof level_0_is_sound(atlas, levels[0])
+  proof level_0_is_sound(atlas, levels[0])  // The base of the induction over levels.
   while levels[levels.size - 1][real.place].has(real.starters) {
-    // Each level implies its depth, and the real world has had every level but the newest.
+    // Each level implies its depth.
     invariant are_levels(atlas, levels),
       implies_depth(atlas, levels[levels.size - 1], levels.size - 1)
+
+    // The real world has had every level but the newest.
     invariant levels.size == 1 or real.is_known_to_depth(atlas, levels.size - 2)
 
     next = everyone_knows(atlas, levels[levels.size - 1])

@@ -107,8 +107,8 @@ proof fn future_can_change(a: Schedule, b: Schedule, now: Int, value: Int, round
   crashes_can_be_undone(b, now, value, round + 1, steps)  // And the same for b.
   mended_is_slow(a, now, round + 1, steps)
   mended_is_slow(b, now, round + 1, steps)  // Both ends are slow.
-  fully_mended_follows(a, b, now, round)
-  fully_mended_follows(b, a, now, round)  // Each follows the other, so they agree.
+  fully_mended_follows(a, b, now, round)    // One end follows the other.
+  fully_mended_follows(b, a, now, round)    // And the reverse, so they agree.
   future_can_change(mended(a, round + 1, steps), mended(b, round + 1, steps), now, value, now)
 }
 
@@ -122,7 +122,7 @@ proof fn one_node_can_change(a: Schedule, b: Schedule, now: Int, value: Int, rou
   quiet_b = silenced(b, round, odd)
   silenced_is_slow(a, now, round, odd)  // This uses the room for one more crash.
   silenced_is_slow(b, now, round, odd)
-  silenced_agrees(a, round, odd)
+  silenced_agrees(a, round, odd)  // Each world agrees with its quiet one up to this round.
   silenced_agrees(b, round, odd)
   future_can_change(a, quiet_a, now, value, round)
   future_can_change(b, quiet_b, now, value, round)  // Each world leads to its quiet one.
@@ -140,7 +140,7 @@ proof fn crashes_can_be_undone(world: Schedule, now: Int, value: Int, round: Int
 
   mended_is_slow(world, now, round, steps)
   if steps == 0 {
-    unmended_agrees(world, round)
+    unmended_agrees(world, round)  // The base of the induction over steps.
     future_can_change(world, mended(world, round, 0), now, value, round)
     return
   }
