@@ -178,8 +178,8 @@ the same limit, and keep to it.
 
 **Proved** of the command (reading the text and printing the answers are only tested, as listed below):
 - No input makes it panic, though a large one can run it out of memory.
-- All of its standard output, even the help, is written by one library function, and it exits with 3
-  whenever that function fails.
+- Its own code writes standard output by one library function, and it exits with 3 whenever that
+  fails. The library that reads the options is never asked to print the help itself.
 - The numbers that go into "Every survivor decides" are right: the round is limit + 1 − waste, and
   it's then common knowledge that some node started with the value.
 - If the closing sentences stop at "without end.", that wasn't common knowledge in any earlier round
@@ -188,7 +188,7 @@ the same limit, and keep to it.
 - A node goes into an "also started with" line only if it started with the decided value, and no
   chain of messages led from it to any survivor. The nodes that are found for those lines are just
   the ones before the owner that started with that value.
- of a broken limit when the run has kept to it.
+- It never warns of a broken limit when the run has kept to it.
 - Once the lines have been read, putting them together into a schedule loses and changes nothing.
   The limit, names and values stay as they were read. Each crash goes to the node that it names,
   with its round and listeners, and no other node crashes.
