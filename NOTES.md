@@ -1,10 +1,5 @@
 # Notes
 
-## Open questions
-- Is rule 14 only about standard output? It's read that way. If a refusal's message is lost because
-  standard error is on a full disk, the exit code is still 1 or 2, which is then the only sign of
-  what was wrong.
-
 ## Rules that must always hold
 While no more nodes have crashed than the limit:
 1. All survivors decide, and they decide the same value and name the same node as its owner.
@@ -12,8 +7,9 @@ While no more nodes have crashed than the limit:
 3. That round is the limit plus one, less the most that discovered crashes ever outran the rounds.
    It's every survivor's deadline by then.
 4. In that round it's common knowledge that some node started with the decided value. If the limit
-   leaves two survivors, that isn't common knowledge of any value sooner. If it leaves one, the
-   report says that it may have been, however many really crash, and even of a single node.
+   leaves two survivors, that isn't common knowledge of any value sooner. If it leaves one, it can
+   be, as `--depth` and `--why` show. Rule 3 still sets the round, and the report says that common
+   knowledge may have come sooner, however many really crash, and even of a single node.
 
 However many crash:
 
@@ -35,21 +31,17 @@ In what the command tells its user:
 12. Within the limit, the report says that word of a node's value reached no survivor only when
     that's true, and says it of every earlier node that the tie passed over.
 13. A refused line's invisible characters, outside its comment, are always named.
-14. Output that's lost to a full disk always gives exit code 3, whatever was being printed.
+14. Standard output that's lost to a full disk always gives exit code 3, whatever was being printed.
+    A refusal whose message is lost keeps its 1 or 2.
 
 ## Other rules
-- Of the nodes that started with the decided value, a decision names the earliest from which a chain
-  of messages had reached the deciding node. Owners never affect which value is decided, or when.
-- Past the limit, the closing sentence goes by values and rounds alone. Survivors that name
-  different owners of one value in one round still "happen to agree".
-- A run past the limit is played anyway, and ends with a warning.
-- The deadline starts at the limit plus one, even if the limit leaves just one survivor. `--depth`
-  and `--why` then show common knowledge when it really comes, which can be before the decision.
+- Past the limit, a node that has decided keeps sending and never changes its decision. A deadline
+  may jump into the past, even below round 1, and the node then decides at once. The sentence after
+  the warning goes by values and rounds alone, so survivors that name different owners of one value
+  in one round still "happen to agree".
 - A crash that's scheduled after the run has ended never happens, doesn't count against the limit,
   and is mentioned at the end.
 - A node that crashes in a round receives nothing and decides nothing in that round.
-- Past the limit, a node that has decided keeps sending and never changes its decision. A deadline
-  may then jump into the past, even below round 1, and the node decides at once.
 - Two spellings are one name if they differ only in invisible characters, or in whether an accent is
   typed apart from its letter. Case counts, and so does the alphabet: Latin A isn't Greek Α. A name
   is printed as its `starts with` line has it.
