@@ -31,6 +31,41 @@ test "the schedule comes from a file or from standard input" with scenarios {
   })
 }
 
+test "a schedule's lines may have any order, line ends, spaces and spellings" with scenarios {
+  schedule = "# any order\rada crashes in round 1 reaching Go\u{308}del,\r\n"
+    + "Gödel starts with 4\u{2028}ada\u{a0}starts with 2\nAda,starts with 6\nlimit 1"
+  expected = """
+    3 nodes, and a limit of 1 crash.
+
+    Start
+      node   value  knows crashed  was told of  waste  deadline  decision
+      Gödel  4      -              -            0      2         -
+      ada    2      -              -            0      2         -
+      Ada    6      -              -            0      2         -
+
+    Round 1
+      ada crashes, reaching Gödel.
+      node   value  knows crashed  was told of  waste  deadline  decision
+      Gödel  2      -              -            0      2         -
+      Ada    4      ada            -            0      2         -
+      Discovered by at least one survivor: 1 crash in 1 round.
+
+    Round 2
+      node   value  knows crashed  was told of  waste  deadline  decision
+      Gödel  2      ada            ada          0      2         ada's 2 in round 2
+      Ada    2      ada            ada          0      2         ada's 2 in round 2
+      Discovered by at least one survivor: 1 crash in 2 rounds.
+
+    Every survivor decides ada's 2 in round 2 (limit 1 + 1 - waste 0).
+    It is now common knowledge that some node started with 2:
+    every survivor knows it, knows that every survivor knows it, and so on without end.
+
+    """
+  with_tool(() => {
+    expect run_command("-", input: schedule) == CommandResult { stdout: expected }
+  })
+}
+
 test "the other examples print their tables" with scenarios {
   with_tool(() => {
     expect run_command("", input: chain) == CommandResult { stdout: chain_output }
@@ -261,6 +296,21 @@ test "--why needs one of the run's rounds, and can't go with --depth" with scena
       outcome = run_command("burst.txt {words}")
       expect outcome.exit_code == 2 and outcome.stdout == "" and outcome.stderr.contains("--why")
     }
+  })
+}
+
+test "a wrong command line is reported first, then the schedule, then the round" with scenarios {
+  mistaken = two_nodes.replace("limit 1", "limit 2")
+  with_tool(() => {
+    both = run_command("--depth --why 0", input: mistaken)
+    expect both.exit_code == 2 and both.stdout == ""
+    expect both.stderr.contains("--depth and --why can't be used together")
+
+    reason = "line 1: the limit must be from 0 to 1, so that a node is left to decide"
+    expect run_command("--why 9", input: mistaken)
+      == CommandResult { exit_code: 1, stderr: "same-round: {reason}\n" }
+    expect run_command("--why 3", input: burst)
+      == refused("--why needs a round from 0 to 2, which is this run's last")
   })
 }
 
