@@ -3,36 +3,22 @@
 // By then there has been a clean round, just after the lead of discovered crashes over rounds was
 // high enough. In that round every survivor heard from every witness of those crashes, so the
 // deadline has also come in any world that seems possible to it. That world has had a clean round
-// too, so if one of its survivors has heard of the value, they all have. The same step then leads
-// on from that world, to any depth.
+// too, so if one of its survivors has word of the value's owner, they all have. The same step then
+// leads on from that world, to any depth.
 import ./knowledge {
   Depth, has_same_view, is_common_knowledge, is_known_to_depth, is_same_cluster, seems_possible,
 }
 import ./node { Node }
 import ./promises {
-  discovered, gets_through, is_alive, is_discovered, is_next_round, is_sound, is_starting_value,
-  is_within_limit, true_waste,
+  decide_best_heard, discovered, gets_through, has_word_of, is_alive, is_discovered, is_sound,
+  is_within_limit, started_with, true_waste,
 }
 import ./schedule { Schedule }
 import ./theorem { discoveries_last, is_clean, only_crashes_are_discovered }
 
-// A chain of messages leads to this node from one that started with the value.
-spec fn has_heard_of(world: Schedule, id: Int, round: Int, value: Int) -> Bool {
-  decreases round
-  claim if result { is_starting_value(world, value) }
-
-  if round <= 0 {
-    return 0 <= id < world.members.size and world.members[id].value == value
-  }
-
-  any from in 0..world.members.size {
-    gets_through(world, from, id, round) and has_heard_of(world, from, round - 1, value)
-  }
-}
-
-spec fn all_have_heard_of(world: Schedule, round: Int, value: Int) -> Bool {
+spec fn all_have_word_of(world: Schedule, round: Int, source: Int) -> Bool {
   every id in 0..world.members.size {
-    if is_alive(world, id, round) { has_heard_of(world, id, round, value) }
+    if is_alive(world, id, round) { has_word_of(world, id, round, source) }
   }
 }
 
@@ -40,54 +26,56 @@ spec fn deadline_has_come(world: Schedule, round: Int) -> Bool {
   is_within_limit(world, round) and round >= world.limit + 1 - true_waste(world, round)
 }
 
-pub spec fn hold_heard_values(world: Schedule, round: Int, nodes: [Node?]) -> Bool {
-  every id in 0..nodes.size {
-    if nodes[id] is some(node) {
-      has_heard_of(world, id, round, node.value)
-        and if node.decision is some(decision) { has_heard_of(world, id, round, decision.value) }
-    }
-  }
-}
-
-pub proof fn values_stay_heard(world: Schedule, round: Int, before: [Node?], after: [Node?]) {
-  require round >= 1, hold_heard_values(world, round - 1, before)
-  require is_next_round(world, round, before, after)
-  claim hold_heard_values(world, round, after)
-}
-
 pub proof fn decisions_are_common(world: Schedule, round: Int, nodes: [Node?]) {
-  require is_sound(world, round, nodes), hold_heard_values(world, round, nodes)
+  require is_sound(world, round, nodes), decide_best_heard(world, nodes)
   claim every id in 0..nodes.size {
     if deadline_has_come(world, round) and nodes[id]?.decision is some(decision) {
       is_common_knowledge(world, round, decision.value)
     }
   } by {
     if nodes[id]?.decision is some(decision) {
-      heard_value_is_common(world, id, round, decision.value)
+      word_is_kept(world, id, decision.round, round, decision.owner)
+      heard_value_is_common(world, id, round, decision.owner, decision.value)
     }
   }
 }
 
-proof fn heard_value_is_common(world: Schedule, id: Int, round: Int, value: Int) {
-  require deadline_has_come(world, round)
-  require is_alive(world, id, round), has_heard_of(world, id, round, value)
+// A live node hears itself in every round.
+proof fn word_is_kept(world: Schedule, id: Int, past: Int, round: Int, source: Int) {
+  require past <= round, is_alive(world, id, round), has_word_of(world, id, past, source)
+  decreases round - past
+  claim has_word_of(world, id, round, source)
+
+  if past < round { word_is_kept(world, id, past, round - 1, source) }
+}
+
+proof fn heard_value_is_common(world: Schedule, id: Int, round: Int, owner: Int, value: Int) {
+  require deadline_has_come(world, round), started_with(world, owner, value)
+  require is_alive(world, id, round), has_word_of(world, id, round, owner)
   claim is_common_knowledge(world, round, value)
 
   prove every depth: Depth { is_known_to_depth(world, round, value, depth.levels) } by {
-    heard_value_is_known(world, id, round, value, depth.levels)
+    heard_value_is_known(world, id, round, owner, value, depth.levels)
   }
 }
 
-proof fn heard_value_is_known(world: Schedule, id: Int, round: Int, value: Int, depth: Int) {
-  require deadline_has_come(world, round)
-  require is_alive(world, id, round), has_heard_of(world, id, round, value)
+proof fn heard_value_is_known(
+  world: Schedule,
+  id: Int,
+  round: Int,
+  owner: Int,
+  value: Int,
+  depth: Int,
+) {
+  require deadline_has_come(world, round), started_with(world, owner, value)
+  require is_alive(world, id, round), has_word_of(world, id, round, owner)
   decreases depth
   claim is_known_to_depth(world, round, value, depth)
 
   if depth <= 0 { return }
   clean = last_peak(world, round) + 1
   clean_after_peak(world, id, round)
-  clean_round_spreads(world, clean, id, round, value)
+  clean_round_spreads(world, clean, id, round, owner)
   prove every other: Schedule {
     if seems_possible(world, other, round) { is_known_to_depth(other, round, value, depth - 1) }
   } by {
@@ -99,8 +87,8 @@ proof fn heard_value_is_known(world: Schedule, id: Int, round: Int, value: Int, 
       }
     } by {
       view_shows_deadline(world, other, link, round)
-      view_shows_value(world, other, link, round, value)
-      heard_value_is_known(other, link, round, value, depth - 1)
+      view_shows_value(world, other, link, round, owner, value)
+      heard_value_is_known(other, link, round, owner, value, depth - 1)
     }
   }
 }
@@ -135,35 +123,42 @@ proof fn clean_after_peak(world: Schedule, id: Int, round: Int) {
   discoveries_last(world, last_peak(world, round) + 1)
 }
 
-// From a clean round on, what one survivor has heard of, they all have.
-proof fn clean_round_spreads(world: Schedule, clean: Int, id: Int, round: Int, value: Int) {
+// From a clean round on, what one survivor has word of, they all have.
+proof fn clean_round_spreads(world: Schedule, clean: Int, id: Int, round: Int, source: Int) {
   require 1 <= clean <= round, is_clean(world, clean)
-  require is_alive(world, id, round), has_heard_of(world, id, round, value)
+  require is_alive(world, id, round), has_word_of(world, id, round, source)
   decreases round
-  claim all_have_heard_of(world, round, value)
+  claim all_have_word_of(world, round, source)
 
   prove every from in 0..world.members.size {
-    if gets_through(world, from, id, round) and has_heard_of(world, from, round - 1, value) {
-      all_have_heard_of(world, round, value)
+    if gets_through(world, from, id, round) and has_word_of(world, from, round - 1, source) {
+      all_have_word_of(world, round, source)
     }
   } by {
-    if round > clean { clean_round_spreads(world, clean, from, round - 1, value) }
+    if round > clean { clean_round_spreads(world, clean, from, round - 1, source) }
   }
 }
 
-proof fn view_shows_value(world: Schedule, other: Schedule, id: Int, round: Int, value: Int) {
+proof fn view_shows_value(
+  world: Schedule,
+  other: Schedule,
+  id: Int,
+  round: Int,
+  owner: Int,
+  value: Int,
+) {
   require is_same_cluster(world, other), has_same_view(world, other, id, round)
-  require has_heard_of(world, id, round, value)
+  require has_word_of(world, id, round, owner), started_with(world, owner, value)
   decreases round
-  claim has_heard_of(other, id, round, value)
+  claim has_word_of(other, id, round, owner), started_with(other, owner, value)
 
   if round <= 0 { return }
   prove every from in 0..world.members.size {
-    if gets_through(world, from, id, round) and has_heard_of(world, from, round - 1, value) {
-      has_heard_of(other, from, round - 1, value)
+    if gets_through(world, from, id, round) and has_word_of(world, from, round - 1, owner) {
+      has_word_of(other, from, round - 1, owner) and started_with(other, owner, value)
     }
   } by {
-    view_shows_value(world, other, from, round - 1, value)
+    view_shows_value(world, other, from, round - 1, owner, value)
   }
 }
 

@@ -114,13 +114,13 @@ pub fn knowers(real: Schedule, round: SmallRound, value: Int) -> List<NodeId> {
 
   var ids = List<NodeId>()
   for id in 0..real.members.size {
-    if has_heard(real, id, round, value) { ids.push(id) }
+    if node_knows(real, id, round, value) { ids.push(id) }
   }
 
   ids
 }
 
-fn has_heard(real: Schedule, id: SmallId, round: SmallRound, value: Int) -> Bool {
+fn node_knows(real: Schedule, id: SmallId, round: SmallRound, value: Int) -> Bool {
   require real.members.size <= max_nodes
   proved require is_within_limit(real, round)
   claim result == knows(real, id, round, value)
@@ -129,14 +129,12 @@ fn has_heard(real: Schedule, id: SmallId, round: SmallRound, value: Int) -> Bool
   pattern = scope.pattern_of(real)
   if not pattern.survives(id, round) { return false }
   view = view_of(pattern, id, round)
-  starters = starters_of(real, value)
-  heard = view.origins().intersection(starters)
-  if heard.is_empty() {
-    proof unheard_is_unknown(scope, view, pattern, real, value)
+  if view.origins().intersection(starters_of(real, value)).is_empty() {
+    proof unseen_value_is_unknown(scope, view, pattern, real, value)
     return false
   }
 
-  proof heard_is_known(scope, view, pattern, real, value)
+  proof seen_value_is_known(scope, view, pattern, real, value)
   true
 }
 

@@ -85,10 +85,7 @@ pub fn run(schedule: Schedule) -> List<Snapshot> {
     // What the induction carries from each round to the next.
     invariant theorem.is_on_course(schedule, history.size - 1, history[history.size - 1])
 
-    // A node's value came to it along a chain of messages.
-    invariant attained.hold_heard_values(schedule, history.size - 1, history[history.size - 1])
-
-    // It has word of no lower value, and of no earlier owner of its own.
+    // A node has word of its value's owner, and of no lower value or earlier owner.
     invariant owners.hold_best_heard(schedule, history.size - 1, history[history.size - 1])
     invariant if is_within_limit(schedule, history.size - 1) {
       every past in 0..history.size - 1 { nobody_has_decided(history[past]) }
@@ -101,7 +98,6 @@ pub fn run(schedule: Schedule) -> List<Snapshot> {
     proof theorem.stays_sound(schedule, round, history[round - 1], next)
     proof theorem.stays_on_course(schedule, round, history[round - 1], next)
     proof theorem.was_within_limit(schedule, round)
-    proof attained.values_stay_heard(schedule, round, history[round - 1], next)
     proof owners.best_stays_held(schedule, round, history[round - 1], next)
     history.push(next)
   }

@@ -1,5 +1,5 @@
-// Why each step of a chain is genuine, and why a node knows of a value just when it has heard of
-// it.
+// Why each step of a chain is genuine, and why a node knows of a value just when its view shows a
+// node that started with it.
 part of chains
 
 // The schedule has the world's pattern, and the values that a chain gives to its nodes.
@@ -82,7 +82,13 @@ proof fn chain_ends_knowledge(start: Schedule, steps: [Step], round: Int, value:
   chain_ends_knowledge(start, steps, round, value, done + 1)
 }
 
-proof fn heard_is_known(scope: Scope, view: View, pattern: Pattern, real: Schedule, value: Int) {
+proof fn seen_value_is_known(
+  scope: Scope,
+  view: View,
+  pattern: Pattern,
+  real: Schedule,
+  value: Int,
+) {
   require scope.matches(pattern, real), view.fits(pattern, scope.round)
   require any id in 0..scope.size { view.origins().has(id) and real.members[id].value == value }
   claim knows(real, view.viewer, scope.round, value)
@@ -98,7 +104,7 @@ proof fn heard_is_known(scope: Scope, view: View, pattern: Pattern, real: Schedu
   }
 }
 
-proof fn unheard_is_unknown(
+proof fn unseen_value_is_unknown(
   scope: Scope,
   view: View,
   pattern: Pattern,
