@@ -97,7 +97,7 @@ pub fn run(schedule: Schedule) -> List<Snapshot> {
     next = play_round(schedule, history[round - 1], round)
     proof theorem.stays_sound(schedule, round, history[round - 1], next)
     proof theorem.stays_on_course(schedule, round, history[round - 1], next)
-    proof theorem.was_within_limit(schedule, round)
+    proof theorem.no_more_crashes(schedule, round, schedule, round - 1)
     proof owners.best_stays_held(schedule, round, history[round - 1], next)
     history.push(next)
   }

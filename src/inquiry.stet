@@ -6,9 +6,10 @@ import ./cluster
 import ./knowledge { has_depth, is_common_knowledge }
 import ./node { NodeId }
 import ./patterns { SmallRound }
-import ./promises { crashed_by, is_starting_value, is_within_limit }
+import ./promises { is_starting_value, is_within_limit }
 import ./report { names }
 import ./schedule { Schedule }
+import ./theorem
 
 pub type Refusal = too_many_nodes(Int) | past_limit(Int) | no_such_round(Int)
 
@@ -62,7 +63,7 @@ fn Inquiry.chain(self, round: SmallRound) -> List<Step>? {
       }
   }
 
-  proof was_within_limit(self, round)
+  proof theorem.no_more_crashes(@schedule, @last, @schedule, round)
 
   // The last round has the most worlds by far, and `cluster.run` has already answered for it.
   if round == @last { none } else { chains.shortest(@schedule, round, @value) }
@@ -71,7 +72,7 @@ fn Inquiry.chain(self, round: SmallRound) -> List<Step>? {
 pub fn Inquiry.depth_table(self) -> Text {
   var rows: List<List<Text>> = [["round", "known by", "depth"]]
   for round in 0..=@last {
-    proof was_within_limit(self, round)
+    proof theorem.no_more_crashes(@schedule, @last, @schedule, round)
     knowers = chains.knowers(@schedule, round, @value).map(id => @name(id))
     depth = @depth_in_words(round, @chain(round).map(steps => steps.size - 1))
     rows.push(["{round}", knowers.join(", "), depth])
@@ -142,14 +143,3 @@ fn Inquiry.name(self, id: NodeId) -> Text {
 }
 
 fn indented(text: Str) -> Text { text.lines().map(line => "  {line}\n").join("") }
-
-proof fn was_within_limit(inquiry: Inquiry, round: Int) {
-  require round <= inquiry.last
-  claim is_within_limit(inquiry.schedule, round)
-
-  pigeonhole(
-    crashed_by(inquiry.schedule, round),
-    id => id,
-    crashed_by(inquiry.schedule, inquiry.last),
-  )
-}

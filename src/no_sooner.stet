@@ -14,6 +14,7 @@ import ./promises {
   crashed_by, discovered, gets_through, is_alive, is_discovered, is_within_limit, true_waste,
 }
 import ./schedule { Schedule }
+import ./theorem { no_more_crashes }
 import ./worlds { mended, nobody, postponed, restarted, silenced }
 
 spec fn is_slow(world: Schedule, now: Int) -> Bool {
@@ -222,17 +223,6 @@ proof fn another_survives(world: Schedule, round: Int, odd: Int) {
   if every id in 0..world.members.size { id == odd or not is_alive(world, id, round) } {
     pigeonhole(range_list(0, world.members.size), id => id, crashed_by(world, round) + [odd])
   }
-}
-
-proof fn no_more_crashes(a: Schedule, a_round: Int, b: Schedule, b_round: Int) {
-  require is_same_cluster(a, b)
-  require every id in 0..a.members.size {
-    if is_alive(a, id, a_round) { is_alive(b, id, b_round) }
-  }
-
-  claim crashed_by(b, b_round).size <= crashed_by(a, a_round).size
-
-  pigeonhole(crashed_by(b, b_round), id => id, crashed_by(a, a_round))
 }
 
 proof fn one_more_crash(a: Schedule, a_round: Int, b: Schedule, b_round: Int, odd: Int) {

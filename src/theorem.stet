@@ -5,6 +5,7 @@
 // no crash. All survivors of a clean round heard the same senders, so from then on they have the
 // same value and owner, and they all know the peak. Within the limit, the deadline can't come while
 // the lead is still at its peak.
+import ./knowledge { is_same_cluster }
 import ./node { Node }
 import ./promises {
   crashed_by, decide_together, discovered, follows_from_messages, gets_through, is_alive,
@@ -88,7 +89,7 @@ pub proof fn stays_on_course(schedule: Schedule, round: Int, before: [Node?], af
   }
 
   only_crashes_are_discovered(schedule, round)
-  was_within_limit(schedule, round)
+  no_more_crashes(schedule, round, schedule, round - 1)
 }
 
 // A node only counts crashes that really were discovered by the round that it counts them for.
@@ -207,10 +208,16 @@ proof fn at_least_discovered(schedule: Schedule, round: Int, ids: Set<Int>) {
   pigeonhole(discovered(schedule, round), id => id, ids.keys())
 }
 
-pub proof fn was_within_limit(schedule: Schedule, round: Int) {
-  claim if is_within_limit(schedule, round) { is_within_limit(schedule, round - 1) }
+// With one schedule on both sides, this shows that a run within the limit was within it earlier.
+pub proof fn no_more_crashes(a: Schedule, a_round: Int, b: Schedule, b_round: Int) {
+  require is_same_cluster(a, b)
+  require every id in 0..a.members.size {
+    if is_alive(a, id, a_round) { is_alive(b, id, b_round) }
+  }
 
-  pigeonhole(crashed_by(schedule, round - 1), id => id, crashed_by(schedule, round))
+  claim crashed_by(b, b_round).size <= crashed_by(a, a_round).size
+
+  pigeonhole(crashed_by(b, b_round), id => id, crashed_by(a, a_round))
 }
 
 pub proof fn someone_survives(schedule: Schedule, round: Int, nodes: [Node?]) {
