@@ -30,3 +30,42 @@ test "a chain lowers the highest value, since one more wouldn't fit" {
 
     """
 }
+
+test "a crashed node leaves the depth table, and a crash after the run doesn't count" {
+  schedule = """
+    limit 1
+    Ada starts with 7
+    Bob starts with 5
+    Cy starts with 3
+    Cy crashes in round 1 reaching Ada
+    Bob crashes in round 4 reaching nobody
+    """
+  expect inquiry_of(schedule).depth_table() == """
+    How deeply is it known that some node started with 3?
+      round  known by  depth
+      0      Cy        0
+      1      Ada       0
+      2      Ada, Bob  without end
+
+    """
+}
+
+test "every node that starts with the value knows of it in round 0" {
+  schedule = """
+    limit 2
+    Ada starts with 3
+    Bob starts with 3
+    Cy starts with 5
+    Dee starts with 3
+    Ada crashes in round 1 reaching Cy
+    Dee crashes in round 1 reaching nobody
+    """
+  expect inquiry_of(schedule).depth_table() == """
+    How deeply is it known that some node started with 3?
+      round  known by       depth
+      0      Ada, Bob, Dee  0
+      1      Bob, Cy        2
+      2      Bob, Cy        without end
+
+    """
+}

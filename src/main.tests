@@ -1,5 +1,7 @@
 // These tests run the real main on a simulated machine.
+import random
 import server/scenarios { CommandResult, run_command }
+import ./samples { random_schedule, sentences }
 
 const burst: Str = embed "../examples/burst.txt"
 const burst_output: Str = embed "../examples/burst.out"
@@ -66,6 +68,36 @@ test "a schedule's lines may have any order, line ends, spaces and spellings" wi
   })
 }
 
+test "any schedule gets just its report and exit code 0, even past the limit" (seed: u64)
+    with scenarios {
+  var rng = random.new(seed)
+  schedule = random_schedule(edit rng)
+  input = sentences(edit rng, schedule).join("\n")
+  stdout = report.describe(schedule, cluster.run(schedule))
+  with_tool(() => {
+    expect run_command("", input: input) == CommandResult { stdout }
+  })
+}
+
+test "a byte order mark, and invisible characters in a comment or a name, change no answer"
+    with scenarios {
+  pasted = """
+    \u{feff}limit 2
+    Ada starts with 3 # pasted\u{200b}
+    Bob starts with 3
+    Cy starts with 5
+    Dee starts with 3
+    Ada crashes in round 1 reaching Cy\u{200b}
+    Dee crashes in round 1 reaching nobody
+    """
+  typed = pasted.replace("\u{feff}", "").replace("\u{200b}", "")
+  option = each("", "--depth")
+  with_tool(() => {
+    stdout = run_command(option, input: typed).stdout
+    expect run_command(option, input: pasted) == CommandResult { stdout }
+  })
+}
+
 test "the other examples print their tables" with scenarios {
   with_tool(() => {
     expect run_command("", input: chain) == CommandResult { stdout: chain_output }
@@ -81,33 +113,6 @@ test "the other examples end as their comments say" with scenarios {
     expect conclusion(too_many)
       == "With 2 crashes, the limit of 1 is broken, and agreement isn't promised.\n"
         + "The survivors decide different values.\n"
-  })
-}
-
-test "a crash after the decision doesn't count against the limit" with scenarios {
-  with_tool(() => {
-    expect conclusion(pair + "A crashes in round 2 reaching B").starts_with(
-      "The run ends before A's crash in round 2.\nEvery survivor decides A's 1 in round 1"
-    )
-  })
-}
-
-test "past the limit, the report says what became of the survivors" with scenarios {
-  with_tool(() => {
-    one_crash = pair + "A crashes in round 1 reaching nobody\n"
-    expect conclusion(one_crash).ends_with("The survivors happen to agree on 2 in round 1.\n")
-    expect conclusion(one_crash + "B crashes in round 1 reaching A").ends_with("Nobody survives.\n")
-
-    staggered = """
-      limit 1
-      A starts with 1
-      B starts with 2
-      C starts with 3
-      D starts with 4
-      C crashes in round 1 reaching A
-      D crashes in round 1 reaching A
-      """
-    expect conclusion(staggered).ends_with("The survivors decide 1, but in different rounds.\n")
   })
 }
 
@@ -333,358 +338,6 @@ test "a deciding node can name itself as the owner" with scenarios {
   (usual, _) = trio_depth.cut_text("\nHow deeply")
   with_tool(() => {
     expect run_command("", input: trio) == CommandResult { stdout: usual }
-  })
-}
-
-test "a tie goes to the earliest line, and a name always takes 's" with scenarios {
-  schedule = """
-    limit 1
-    Cy starts with 4
-    Gus starts with -2
-    Ada starts with -2
-    """
-  expected = """
-    3 nodes, and a limit of 1 crash.
-
-    Start
-      node  value  knows crashed  was told of  waste  deadline  decision
-      Cy    4      -              -            0      2         -
-      Gus   -2     -              -            0      2         -
-      Ada   -2     -              -            0      2         -
-
-    Round 1
-      node  value  knows crashed  was told of  waste  deadline  decision
-      Cy    -2     -              -            0      2         -
-      Gus   -2     -              -            0      2         -
-      Ada   -2     -              -            0      2         -
-      Discovered by at least one survivor: 0 crashes in 1 round.
-
-    Round 2
-      node  value  knows crashed  was told of  waste  deadline  decision
-      Cy    -2     -              -            0      2         Gus's -2 in round 2
-      Gus   -2     -              -            0      2         Gus's -2 in round 2
-      Ada   -2     -              -            0      2         Gus's -2 in round 2
-      Discovered by at least one survivor: 0 crashes in 2 rounds.
-
-    Every survivor decides Gus's -2 in round 2 (limit 1 + 1 - waste 0).
-    It is now common knowledge that some node started with -2:
-    every survivor knows it, knows that every survivor knows it, and so on without end.
-
-    """
-  with_tool(() => {
-    expect run_command("", input: schedule) == CommandResult { stdout: expected }
-  })
-}
-
-test "past the limit, only the decision column names an owner" with scenarios {
-  schedule = """
-    limit 0
-    Ada starts with 7
-    Bob starts with 5
-    Cy starts with 1
-    Cy crashes in round 1 reaching nobody
-    """
-  expected = """
-    3 nodes, and a limit of 0 crashes.
-
-    Start
-      node  value  knows crashed  was told of  waste  deadline  decision
-      Ada   7      -              -            0      1         -
-      Bob   5      -              -            0      1         -
-      Cy    1      -              -            0      1         -
-
-    Round 1
-      Cy crashes, reaching nobody.
-      node  value  knows crashed  was told of  waste  deadline  decision
-      Ada   5      Cy             -            0      1         Bob's 5 in round 1
-      Bob   5      Cy             -            0      1         Bob's 5 in round 1
-      Discovered by at least one survivor: 1 crash in 1 round.
-
-    With 1 crash, the limit of 0 is broken, and agreement isn't promised.
-    The survivors happen to agree on 5 in round 1.
-
-    """
-  with_tool(() => {
-    expect run_command("", input: schedule) == CommandResult { stdout: expected }
-  })
-}
-
-test "the report before the depths names an owner, even one that has crashed" with scenarios {
-  schedule = """
-    limit 1
-    Ada starts with 7
-    Bob starts with 5
-    Cy starts with 3
-    Cy crashes in round 1 reaching Ada
-    Bob crashes in round 4 reaching nobody
-    """
-  expected = """
-    3 nodes, and a limit of 1 crash.
-
-    Start
-      node  value  knows crashed  was told of  waste  deadline  decision
-      Ada   7      -              -            0      2         -
-      Bob   5      -              -            0      2         -
-      Cy    3      -              -            0      2         -
-
-    Round 1
-      Cy crashes, reaching Ada.
-      node  value  knows crashed  was told of  waste  deadline  decision
-      Ada   3      -              -            0      2         -
-      Bob   5      Cy             -            0      2         -
-      Discovered by at least one survivor: 1 crash in 1 round.
-
-    Round 2
-      node  value  knows crashed  was told of  waste  deadline  decision
-      Ada   3      Cy             Cy           0      2         Cy's 3 in round 2
-      Bob   3      Cy             Cy           0      2         Cy's 3 in round 2
-      Discovered by at least one survivor: 1 crash in 2 rounds.
-
-    The run ends before Bob's crash in round 4.
-    Every survivor decides Cy's 3 in round 2 (limit 1 + 1 - waste 0).
-    It is now common knowledge that some node started with 3:
-    every survivor knows it, knows that every survivor knows it, and so on without end.
-
-    How deeply is it known that some node started with 3?
-      round  known by  depth
-      0      Cy        0
-      1      Ada       0
-      2      Ada, Bob  without end
-
-    """
-  with_tool(() => {
-    expect run_command("--depth", input: schedule) == CommandResult { stdout: expected }
-  })
-}
-
-test "if the limit leaves one survivor, the report says that 'now' may be late" with scenarios {
-  expected = """
-    2 nodes, and a limit of 1 crash.
-
-    Start
-      node  value  knows crashed  was told of  waste  deadline  decision
-      Ada   7      -              -            0      2         -
-      Bob   5      -              -            0      2         -
-
-    Round 1
-      node  value  knows crashed  was told of  waste  deadline  decision
-      Ada   5      -              -            0      2         -
-      Bob   5      -              -            0      2         -
-      Discovered by at least one survivor: 0 crashes in 1 round.
-
-    Round 2
-      node  value  knows crashed  was told of  waste  deadline  decision
-      Ada   5      -              -            0      2         Bob's 5 in round 2
-      Bob   5      -              -            0      2         Bob's 5 in round 2
-      Discovered by at least one survivor: 0 crashes in 2 rounds.
-
-    Every survivor decides Bob's 5 in round 2 (limit 1 + 1 - waste 0).
-    It is now common knowledge that some node started with 5:
-    every survivor knows it, knows that every survivor knows it, and so on without end.
-    The limit lets all but one node crash, so this may have been common knowledge sooner.
-
-    """
-  with_tool(() => {
-    expect run_command("", input: two_nodes) == CommandResult { stdout: expected }
-    expect run_command("--depth", input: two_nodes).stdout.starts_with("{expected}\nHow deeply")
-  })
-}
-
-test "a single node is told that too, but not past the limit" with scenarios {
-  alone = "limit 0\nAda starts with 1\n"
-  with_tool(() => {
-    expect conclusion(alone).ends_with("so this may have been common knowledge sooner.\n")
-    expect not conclusion(alone + "Ada crashes in round 1 reaching nobody").contains("sooner")
-  })
-}
-
-test "the report says why a tie passed over a node" with scenarios {
-  schedule = """
-    limit 1
-    Ada starts with 3
-    Bob starts with 3
-    Cy starts with 5
-    Ada crashes in round 1 reaching nobody
-    """
-  expected = """
-    3 nodes, and a limit of 1 crash.
-
-    Start
-      node  value  knows crashed  was told of  waste  deadline  decision
-      Ada   3      -              -            0      2         -
-      Bob   3      -              -            0      2         -
-      Cy    5      -              -            0      2         -
-
-    Round 1
-      Ada crashes, reaching nobody.
-      node  value  knows crashed  was told of  waste  deadline  decision
-      Bob   3      Ada            -            0      2         -
-      Cy    3      Ada            -            0      2         -
-      Discovered by at least one survivor: 1 crash in 1 round.
-
-    Round 2
-      node  value  knows crashed  was told of  waste  deadline  decision
-      Bob   3      Ada            Ada          0      2         Bob's 3 in round 2
-      Cy    3      Ada            Ada          0      2         Bob's 3 in round 2
-      Discovered by at least one survivor: 1 crash in 2 rounds.
-
-    Every survivor decides Bob's 3 in round 2 (limit 1 + 1 - waste 0).
-    Ada also started with 3, but word of that reached no survivor.
-    It is now common knowledge that some node started with 3:
-    every survivor knows it, knows that every survivor knows it, and so on without end.
-
-    """
-  with_tool(() => {
-    expect run_command("", input: schedule) == CommandResult { stdout: expected }
-  })
-}
-
-test "each node before the owner gets a line, even if its word got part of the way" with scenarios {
-  schedule = """
-    limit 4
-    Ada starts with 3
-    Bob starts with 3
-    Cy starts with 3
-    Dee starts with 5
-    Eve starts with 3
-    Ada crashes in round 1 reaching Dee
-    Bob crashes in round 1 reaching nobody
-    Dee crashes in round 2 reaching nobody
-    Eve crashes in round 9 reaching nobody
-    """
-  expected = """
-    5 nodes, and a limit of 4 crashes.
-
-    Start
-      node  value  knows crashed  was told of  waste  deadline  decision
-      Ada   3      -              -            0      5         -
-      Bob   3      -              -            0      5         -
-      Cy    3      -              -            0      5         -
-      Dee   5      -              -            0      5         -
-      Eve   3      -              -            0      5         -
-
-    Round 1
-      Ada crashes, reaching Dee.
-      Bob crashes, reaching nobody.
-      node  value  knows crashed  was told of  waste  deadline  decision
-      Cy    3      Ada, Bob       -            1      4         -
-      Dee   3      Bob            -            0      5         -
-      Eve   3      Ada, Bob       -            1      4         -
-      Discovered by at least one survivor: 2 crashes in 1 round.
-
-    Round 2
-      Dee crashes, reaching nobody.
-      node  value  knows crashed  was told of  waste  deadline  decision
-      Cy    3      Ada, Bob, Dee  Ada, Bob     1      4         -
-      Eve   3      Ada, Bob, Dee  Ada, Bob     1      4         -
-      Discovered by at least one survivor: 3 crashes in 2 rounds.
-
-    Round 3
-      node  value  knows crashed  was told of    waste  deadline  decision
-      Cy    3      Ada, Bob, Dee  Ada, Bob, Dee  1      4         -
-      Eve   3      Ada, Bob, Dee  Ada, Bob, Dee  1      4         -
-      Discovered by at least one survivor: 3 crashes in 3 rounds.
-
-    Round 4
-      node  value  knows crashed  was told of    waste  deadline  decision
-      Cy    3      Ada, Bob, Dee  Ada, Bob, Dee  1      4         Cy's 3 in round 4
-      Eve   3      Ada, Bob, Dee  Ada, Bob, Dee  1      4         Cy's 3 in round 4
-      Discovered by at least one survivor: 3 crashes in 4 rounds.
-
-    The run ends before Eve's crash in round 9.
-    Every survivor decides Cy's 3 in round 4 (limit 4 + 1 - waste 1).
-    Ada also started with 3, but word of that reached no survivor.
-    Bob also started with 3, but word of that reached no survivor.
-    It is now common knowledge that some node started with 3:
-    every survivor knows it, knows that every survivor knows it, and so on without end.
-    The limit lets all but one node crash, so this may have been common knowledge sooner.
-
-    """
-  with_tool(() => {
-    expect run_command("", input: schedule) == CommandResult { stdout: expected }
-  })
-}
-
-test "a crashed owner and the nodes after it get no line" with scenarios {
-  schedule = """
-    \u{feff}limit 2
-    Ada starts with 3 # pasted\u{200b}
-    Bob starts with 3
-    Cy starts with 5
-    Dee starts with 3
-    Ada crashes in round 1 reaching Cy\u{200b}
-    Dee crashes in round 1 reaching nobody
-    """
-  expected = """
-    4 nodes, and a limit of 2 crashes.
-
-    Start
-      node  value  knows crashed  was told of  waste  deadline  decision
-      Ada   3      -              -            0      3         -
-      Bob   3      -              -            0      3         -
-      Cy    5      -              -            0      3         -
-      Dee   3      -              -            0      3         -
-
-    Round 1
-      Ada crashes, reaching Cy.
-      Dee crashes, reaching nobody.
-      node  value  knows crashed  was told of  waste  deadline  decision
-      Bob   3      Ada, Dee       -            1      2         -
-      Cy    3      Dee            -            0      3         -
-      Discovered by at least one survivor: 2 crashes in 1 round.
-
-    Round 2
-      node  value  knows crashed  was told of  waste  deadline  decision
-      Bob   3      Ada, Dee       Ada, Dee     1      2         Ada's 3 in round 2
-      Cy    3      Ada, Dee       Ada, Dee     1      2         Ada's 3 in round 2
-      Discovered by at least one survivor: 2 crashes in 2 rounds.
-
-    Every survivor decides Ada's 3 in round 2 (limit 2 + 1 - waste 1).
-    It is now common knowledge that some node started with 3:
-    every survivor knows it, knows that every survivor knows it, and so on without end.
-
-    How deeply is it known that some node started with 3?
-      round  known by       depth
-      0      Ada, Bob, Dee  0
-      1      Bob, Cy        2
-      2      Bob, Cy        without end
-
-    """
-  with_tool(() => {
-    expect run_command("--depth", input: schedule) == CommandResult { stdout: expected }
-  })
-}
-
-test "past the limit, a node that a tie passed over gets no line" with scenarios {
-  schedule = """
-    limit 0
-    Ada starts with 3
-    Bob starts with 3
-    Cy starts with 5
-    Ada crashes in round 1 reaching nobody
-    """
-  expected = """
-    3 nodes, and a limit of 0 crashes.
-
-    Start
-      node  value  knows crashed  was told of  waste  deadline  decision
-      Ada   3      -              -            0      1         -
-      Bob   3      -              -            0      1         -
-      Cy    5      -              -            0      1         -
-
-    Round 1
-      Ada crashes, reaching nobody.
-      node  value  knows crashed  was told of  waste  deadline  decision
-      Bob   3      Ada            -            0      1         Bob's 3 in round 1
-      Cy    3      Ada            -            0      1         Bob's 3 in round 1
-      Discovered by at least one survivor: 1 crash in 1 round.
-
-    With 1 crash, the limit of 0 is broken, and agreement isn't promised.
-    The survivors happen to agree on 3 in round 1.
-
-    """
-  with_tool(() => {
-    expect run_command("", input: schedule) == CommandResult { stdout: expected }
   })
 }
 

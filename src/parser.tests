@@ -1,6 +1,6 @@
 import random { Rng }
 import unicode
-import ./samples { pick, random_schedule }
+import ./samples { pick, random_schedule, sentences }
 
 const pair = "limit 1\nAda starts with 7\nBob starts with 2\n"
 
@@ -40,26 +40,6 @@ test "every part of the format is read" {
     Member { name: "Gödel", value: 0, crash: Crash { round: 2, reaches: Set.of([0, 1]) } },
   ]
   expect parse(text) == Schedule { limit: 2, members }
-}
-
-// The schedule's sentences in any order, except that the nodes start in their own.
-fn sentences(edit rng: Rng, schedule: Schedule) -> List<Text> {
-  var lines = schedule.members.map(member => "{member.name} starts with {member.value}")
-  lines.insert(rng.below(lines.size + 1), "limit {schedule.limit}")
-  for member in schedule.members {
-    crash = member.crash else continue
-    names = crash.reaches.keys().map(id => schedule.members[id].name)
-    listeners = if names.is_empty() {
-      "nobody"
-    } else {
-      names.join(pick(edit rng, [",", ", ", " "]))
-    }
-
-    line = "{member.name} crashes in round {crash.round} reaching {listeners}"
-    lines.insert(rng.below(lines.size + 1), line)
-  }
-
-  lines
 }
 
 // Any character that has the Unicode property.

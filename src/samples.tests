@@ -46,3 +46,23 @@ fn random_crash(edit rng: Rng, size: Int, last_round: Int) -> Crash {
   round = if rng.below(20) == 0 { Int.max_value() } else { 1 + rng.below(last_round) }
   Crash { round, reaches: Set.of(listeners[..rng.below(size + 1)]) }
 }
+
+// The schedule's sentences in any order, except that the nodes start in their own.
+pub fn sentences(edit rng: Rng, schedule: Schedule) -> List<Text> {
+  var lines = schedule.members.map(member => "{member.name} starts with {member.value}")
+  lines.insert(rng.below(lines.size + 1), "limit {schedule.limit}")
+  for member in schedule.members {
+    crash = member.crash else continue
+    names = crash.reaches.keys().map(id => schedule.members[id].name)
+    listeners = if names.is_empty() {
+      "nobody"
+    } else {
+      names.join(pick(edit rng, [",", ", ", " "]))
+    }
+
+    line = "{member.name} crashes in round {crash.round} reaching {listeners}"
+    lines.insert(rng.below(lines.size + 1), line)
+  }
+
+  lines
+}
