@@ -1,4 +1,5 @@
-// These tests run the real main on a simulated machine.
+// These tests run the real main on a simulated machine. They're about its input, options and exit
+// codes. What it says of a schedule is tested in report.tests and inquiry.tests.
 import random
 import server/scenarios { CommandResult, run_command }
 import ./samples { random_schedule, sentences }
@@ -11,8 +12,16 @@ const witness: Str = embed "../examples/witness.txt"
 const witness_output: Str = embed "../examples/witness.out"
 const too_many: Str = embed "../examples/too-many.txt"
 const too_many_output: Str = embed "../examples/too-many.out"
+const trio: Str = embed "../examples/trio.txt"
+const trio_depth: Str = embed "../examples/trio.depth"
+const trio_why: Str = embed "../examples/trio.why"
 
 const pair = "limit 0\nA starts with 1\nB starts with 2\n"
+const two_nodes = "limit 1\nAda starts with 7\nBob starts with 5\n"
+
+const five_nodes =
+  "limit 3\nAda starts with 7\nBob starts with 5\nCy starts with 1\nDee starts with 3\n"
+    + "Eve starts with 9\n"
 
 fn with_tool(scene: fn()) {
   scenarios.run(main, autostart: false, files: [("burst.txt", burst)], scene)
@@ -25,11 +34,28 @@ fn conclusion(schedule: Str) -> Text {
   outcome.stdout.split_text("\n\n").last() else panic("a split has at least one part")
 }
 
+fn refused(reason: Str) -> CommandResult {
+  CommandResult { exit_code: 2, stderr: "same-round: {reason}\n" }
+}
+
+// Reading the schedule.
+
 test "the schedule comes from a file or from standard input" with scenarios {
   with_tool(() => {
     expect run_command("burst.txt") == CommandResult { stdout: burst_output }
     expect run_command("", input: burst) == CommandResult { stdout: burst_output }
     expect run_command("-", input: burst) == CommandResult { stdout: burst_output }
+  })
+}
+
+test "any schedule gets just its report and exit code 0, even past the limit" (seed: u64)
+    with scenarios {
+  var rng = random.new(seed)
+  schedule = random_schedule(edit rng)
+  input = sentences(edit rng, schedule).join("\n")
+  stdout = report.describe(schedule, cluster.run(schedule))
+  with_tool(() => {
+    expect run_command("", input: input) == CommandResult { stdout }
   })
 }
 
@@ -68,17 +94,6 @@ test "a schedule's lines may have any order, line ends, spaces and spellings" wi
   })
 }
 
-test "any schedule gets just its report and exit code 0, even past the limit" (seed: u64)
-    with scenarios {
-  var rng = random.new(seed)
-  schedule = random_schedule(edit rng)
-  input = sentences(edit rng, schedule).join("\n")
-  stdout = report.describe(schedule, cluster.run(schedule))
-  with_tool(() => {
-    expect run_command("", input: input) == CommandResult { stdout }
-  })
-}
-
 test "a byte order mark, and invisible characters in a comment or a name, change no answer"
     with scenarios {
   pasted = """
@@ -98,6 +113,8 @@ test "a byte order mark, and invisible characters in a comment or a name, change
   })
 }
 
+// The files in examples/.
+
 test "the other examples print their tables" with scenarios {
   with_tool(() => {
     expect run_command("", input: chain) == CommandResult { stdout: chain_output }
@@ -116,37 +133,21 @@ test "the other examples end as their comments say" with scenarios {
   })
 }
 
-test "bad input gets a message and an exit code" with scenarios {
+test "with no option, the worked example has just its report" with scenarios {
+  (usual, _) = trio_depth.cut_text("\nHow deeply")
   with_tool(() => {
-    expect run_command("", input: pair + "limit 1")
-      == CommandResult { exit_code: 1, stderr: "same-round: line 4: the limit is given twice\n" }
-
-    scenarios.write_file("binary", [u8(0xff)])
-    expect run_command("binary")
-      == CommandResult { exit_code: 1, stderr: "same-round: the schedule isn't UTF-8\n" }
-    expect run_command("x")
-      == CommandResult { exit_code: 2, stderr: "same-round: \"x\": no such file or folder\n" }
-    expect run_command("--wrong").exit_code == 2
+    expect run_command("", input: trio) == CommandResult { stdout: usual }
   })
 }
 
-const two_nodes = "limit 1\nAda starts with 7\nBob starts with 5\n"
-
-const five_nodes =
-  "limit 3\nAda starts with 7\nBob starts with 5\nCy starts with 1\nDee starts with 3\n"
-    + "Eve starts with 9\n"
-
-// What --depth prints after the usual report and a blank line.
-fn depth_table(schedule: Str) -> Text {
-  outcome = run_command("--depth", input: schedule)
-  expect outcome.exit_code == 0 and outcome.stderr == ""
-  usual = run_command("", input: schedule).stdout
-  outcome.stdout.strip_prefix(usual + "\n") else panic("the report comes first")
+test "the worked example has its depths after the report, or a chain in its place" with scenarios {
+  with_tool(() => {
+    expect run_command("--depth", input: trio) == CommandResult { stdout: trio_depth }
+    expect run_command("--why 1", input: trio) == CommandResult { stdout: trio_why }
+  })
 }
 
-fn refused(reason: Str) -> CommandResult {
-  CommandResult { exit_code: 2, stderr: "same-round: {reason}\n" }
-}
+// Options.
 
 test "--depth follows the report with a row for each round" with scenarios {
   with_tool(() => {
@@ -162,32 +163,79 @@ test "--depth follows the report with a row for each round" with scenarios {
   })
 }
 
-test "with no crash, the depth grows in each round until it has no end" with scenarios {
-  set_time_limit(120s)
+test "--depth leaves the report whole, however it ends" with scenarios {
+  late_crash = "Cy starts with 3\nCy crashes in round 1 reaching Ada\n"
+    + "Bob crashes in round 4 reaching nobody\n"
+  schedule = two_nodes + each("", late_crash)
+  depths = Inquiry(parser.parse(schedule)).depth_table()
   with_tool(() => {
-    expect depth_table(five_nodes) == """
-      How deeply is it known that some node started with 1?
-        round  known by                depth
-        0      Cy                      0
-        1      Ada, Bob, Cy, Dee, Eve  1
-        2      Ada, Bob, Cy, Dee, Eve  4
-        3      Ada, Bob, Cy, Dee, Eve  36
-        4      Ada, Bob, Cy, Dee, Eve  without end
-
-      """
+    usual = run_command("", input: schedule).stdout
+    expect run_command("--depth", input: schedule) == CommandResult { stdout: "{usual}\n{depths}" }
   })
 }
 
-test "if the limit leaves one survivor, --depth has no end before the decision" with scenarios {
+test "where there's no chain, --why says that it's common knowledge" with scenarios {
+  round = each(1, 2)
   with_tool(() => {
-    expect depth_table(two_nodes) == """
-      How deeply is it known that some node started with 5?
-        round  known by  depth
-        0      Bob       0
-        1      Ada, Bob  without end
-        2      Ada, Bob  without end
+    expect run_command("--why {round}", input: two_nodes) == CommandResult {
+      stdout: "After round {round}, it is common knowledge that some node started with 5.\n",
+    }
+  })
+}
 
-      """
+test "the help explains both options" with scenarios {
+  with_tool(() => {
+    help = run_command("--help").stdout
+    expect help.contains("--depth  ") and help.contains("--why ROUND  ")
+  })
+}
+
+test "--help and -h print the same whole lines, and succeed" with scenarios {
+  with_tool(() => {
+    help = run_command("--help").stdout
+    expect help.starts_with("usage: same-round [options] [FILE]\n") and help.ends_with("--help\n")
+    for option in ["--help", "-h"] { expect run_command(option) == CommandResult { stdout: help } }
+  })
+}
+
+// Refusals and their exit codes.
+
+test "bad input gets a message and an exit code" with scenarios {
+  with_tool(() => {
+    expect run_command("", input: pair + "limit 1")
+      == CommandResult { exit_code: 1, stderr: "same-round: line 4: the limit is given twice\n" }
+
+    scenarios.write_file("binary", [u8(0xff)])
+    expect run_command("binary")
+      == CommandResult { exit_code: 1, stderr: "same-round: the schedule isn't UTF-8\n" }
+    expect run_command("x")
+      == CommandResult { exit_code: 2, stderr: "same-round: \"x\": no such file or folder\n" }
+    expect run_command("--wrong").exit_code == 2
+  })
+}
+
+test "a refusal names the invisible characters of its line" with scenarios {
+  (schedule, message) = each(
+    (
+      "limit 0\nAda starts with 3\u{200b}\n",
+      "line 2: '3\u{200b}' isn't a whole number that fits 64 bits"
+        + " (the line has an invisible character: U+200B)",
+    ),
+    (
+      "limit 1\nAda starts with 3\n\u{feff}# the second file\nBob starts with 2\n",
+      "line 3: expected a line such as 'Ada starts with 7'"
+        + " (the line has an invisible character: U+FEFF)",
+    ),
+    (
+      "limit 1\nAda starts with 3\nBob\u{200b} crashes in round 1 reaching no\u{ad}body\n"
+        + "Bob starts with 2\n",
+      "line 3: no node is called 'no\u{ad}body'"
+        + " (the line has invisible characters: U+200B, U+00AD)",
+    ),
+  )
+  with_tool(() => {
+    expect run_command("", input: schedule)
+      == CommandResult { exit_code: 1, stderr: "same-round: {message}\n" }
   })
 }
 
@@ -201,85 +249,6 @@ test "a large cluster, a broken limit and a mistake in the schedule get no answe
     )
     expect run_command(option, input: pair + "limit 1")
       == CommandResult { exit_code: 1, stderr: "same-round: line 4: the limit is given twice\n" }
-  })
-}
-
-const trio: Str = embed "../examples/trio.txt"
-const trio_depth: Str = embed "../examples/trio.depth"
-const trio_why: Str = embed "../examples/trio.why"
-
-test "the worked example has its depths after the report, or a chain in its place" with scenarios {
-  with_tool(() => {
-    expect run_command("--depth", input: trio) == CommandResult { stdout: trio_depth }
-    expect run_command("--why 1", input: trio) == CommandResult { stdout: trio_why }
-  })
-}
-
-test "a chain trims the real schedule, and marks crashes that change, come and go" with scenarios {
-  schedule = """
-    limit 2
-    Ada starts with 7
-    Bob starts with 5
-    Cy starts with 1
-    Dee starts with 3
-    Dee crashes in round 2 reaching Bob, Cy
-    Cy crashes in round 1 reaching Ada, Cy, Dee
-    Ada crashes in round 5 reaching nobody
-    """
-  chain_of_three = """
-    After round 2, it is known only to depth 2 that some node started with 1.
-
-    The real schedule so far:
-      limit 2
-      Ada starts with 7
-      Bob starts with 5
-      Cy starts with 1
-      Dee starts with 3
-      Cy crashes in round 1 reaching Ada, Dee
-      Dee crashes in round 2 reaching Bob
-
-    Step 1: Ada can't tell that from:
-      limit 2
-      Ada starts with 7
-      Bob starts with 5
-      Cy starts with 1
-      Dee starts with 3
-      Cy crashes in round 1 reaching Ada  # changed
-      Dee crashes in round 2 reaching Bob
-
-    Step 2: Bob can't tell that from:
-      limit 2
-      Ada starts with 7
-      Bob starts with 5
-      Cy starts with 1
-      Dee starts with 3
-      Ada crashes in round 2 reaching Bob  # changed
-      Cy crashes in round 1 reaching Ada
-      # Dee doesn't crash
-
-    Step 3: Dee can't tell that from:
-      limit 2
-      Ada starts with 7
-      Bob starts with 5
-      Cy starts with 2  # changed
-      Dee starts with 3
-      Ada crashes in round 2 reaching Bob
-      Cy crashes in round 1 reaching Ada
-
-    In that schedule, no node started with 1.
-
-    """
-  with_tool(() => {
-    expect run_command("--why 2", input: schedule) == CommandResult { stdout: chain_of_three }
-  })
-}
-
-test "where there's no chain, --why says that it's common knowledge" with scenarios {
-  round = each(1, 2)
-  with_tool(() => {
-    expect run_command("--why {round}", input: two_nodes) == CommandResult {
-      stdout: "After round {round}, it is common knowledge that some node started with 5.\n",
-    }
   })
 }
 
@@ -316,52 +285,5 @@ test "a wrong command line is reported first, then the schedule, then the round"
       == CommandResult { exit_code: 1, stderr: "same-round: {reason}\n" }
     expect run_command("--why 3", input: burst)
       == refused("--why needs a round from 0 to 2, which is this run's last")
-  })
-}
-
-test "the help explains both options" with scenarios {
-  with_tool(() => {
-    help = run_command("--help").stdout
-    expect help.contains("--depth  ") and help.contains("--why ROUND  ")
-  })
-}
-
-test "--help and -h print the same whole lines, and succeed" with scenarios {
-  with_tool(() => {
-    help = run_command("--help").stdout
-    expect help.starts_with("usage: same-round [options] [FILE]\n") and help.ends_with("--help\n")
-    for option in ["--help", "-h"] { expect run_command(option) == CommandResult { stdout: help } }
-  })
-}
-
-test "a deciding node can name itself as the owner" with scenarios {
-  (usual, _) = trio_depth.cut_text("\nHow deeply")
-  with_tool(() => {
-    expect run_command("", input: trio) == CommandResult { stdout: usual }
-  })
-}
-
-test "a refusal names the invisible characters of its line" with scenarios {
-  (schedule, message) = each(
-    (
-      "limit 0\nAda starts with 3\u{200b}\n",
-      "line 2: '3\u{200b}' isn't a whole number that fits 64 bits"
-        + " (the line has an invisible character: U+200B)",
-    ),
-    (
-      "limit 1\nAda starts with 3\n\u{feff}# the second file\nBob starts with 2\n",
-      "line 3: expected a line such as 'Ada starts with 7'"
-        + " (the line has an invisible character: U+FEFF)",
-    ),
-    (
-      "limit 1\nAda starts with 3\nBob\u{200b} crashes in round 1 reaching no\u{ad}body\n"
-        + "Bob starts with 2\n",
-      "line 3: no node is called 'no\u{ad}body'"
-        + " (the line has invisible characters: U+200B, U+00AD)",
-    ),
-  )
-  with_tool(() => {
-    expect run_command("", input: schedule)
-      == CommandResult { exit_code: 1, stderr: "same-round: {message}\n" }
   })
 }
