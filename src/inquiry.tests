@@ -1,4 +1,4 @@
-// What --depth and --why answer for chosen schedules.
+// What --depth and --why answer for chosen schedules. inquiry_model.tests checks random ones.
 import ./parser
 
 fn inquiry_of(text: Str) -> Inquiry { Inquiry(parser.parse(text)) }

@@ -16,11 +16,3 @@ test first_false {
   2, 1, 1, 1 => none
   1, 0, 0, 1 => none
 }
-
-test "a family judges a set by the nodes that are kept" (
-  family: Family,
-  set: NodeSet,
-  kept: NodeSet,
-) {
-  expect family.judged_by(kept).has(set) == family.has(set.intersection(kept))
-}

@@ -1,4 +1,4 @@
-// Reports on chosen schedules.
+// Reports on chosen schedules. report_model.tests checks random ones.
 import ./cluster
 import ./parser
 

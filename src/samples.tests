@@ -1,4 +1,5 @@
-// Random schedules, for the tests of the parser and the report.
+// Random schedules and awkward names, for the tests of the parser and of main, and for the models
+// of the report and the inquiry.
 import random { Rng }
 import ./schedule { Crash, Member, Schedule }
 

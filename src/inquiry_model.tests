@@ -1,6 +1,6 @@
-// Compares what --depth and --why print with a plain model, which is written from the ticket's
-// words. It lists every world of a small cluster, and searches outward from those where nobody
-// started with the value. It shares no logic with the program's search.
+// Compares what --depth and --why print with a plain model of the rules in README.md and NOTES.md.
+// It lists every world of a small cluster, and searches outward from those where nobody started
+// with the value. It shares no logic with the program's search.
 import random { Rng }
 import ./cluster
 import ./inquiry { Inquiry }
