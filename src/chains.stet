@@ -106,15 +106,15 @@ pub fn shortest(real: Schedule, round: SmallRound, value: Int) -> List<Step>? {
 }
 
 // The live nodes that know, after the round, that some node started with the value.
-pub fn knowers(real: Schedule, round: SmallRound, value: Int) -> List<NodeId> {
+pub fn knowers(real: Schedule, round: SmallRound, value: Int) -> Set<NodeId> {
   require real.members.size <= max_nodes
   proved require is_within_limit(real, round)
   claim every id in result { 0 <= id < real.members.size }
   claim every id in 0..real.members.size { result.has(id) == knows(real, id, round, value) }
 
-  var ids = List<NodeId>()
+  var ids = Set<NodeId>()
   for id in 0..real.members.size {
-    if node_knows(real, id, round, value) { ids.push(id) }
+    if node_knows(real, id, round, value) { ids.add(id) }
   }
 
   ids

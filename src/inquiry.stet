@@ -1,5 +1,4 @@
 // Says how deeply a run's decided value is known after each round, and why no deeper.
-import unicode
 import ./bit_sets { max_nodes }
 import ./chains { Step, has_same_names, is_genuine }
 import ./cluster
@@ -7,9 +6,9 @@ import ./knowledge { has_depth, is_common_knowledge }
 import ./node { NodeId }
 import ./patterns { SmallRound }
 import ./promises { is_starting_value, is_within_limit }
-import ./report { names }
 import ./schedule { Schedule }
 import ./theorem
+import ./wording { indented, indented_table, names }
 
 pub type Refusal = too_many_nodes(Int) | past_limit(Int) | no_such_round(Int)
 
@@ -73,13 +72,12 @@ pub fn Inquiry.depth_table(self) -> Text {
   var rows: List<List<Text>> = [["round", "known by", "depth"]]
   for round in 0..=@last {
     proof theorem.no_more_crashes(@schedule, @last, @schedule, round)
-    knowers = chains.knowers(@schedule, round, @value).map(id => @name(id))
+    knowers = names(@schedule, chains.knowers(@schedule, round, @value), if_empty: "nobody")
     depth = @depth_in_words(round, @chain(round).map(steps => steps.size - 1))
-    rows.push(["{round}", knowers.join(", "), depth])
+    rows.push(["{round}", knowers, depth])
   }
 
-  "How deeply is it known that some node started with {@value}?\n"
-    + indented(unicode.format_table(rows, []))
+  "How deeply is it known that some node started with {@value}?\n" + indented_table(rows)
 }
 
 fn Inquiry.depth_in_words(self, round: Int, depth: Int?) -> Text {
@@ -141,5 +139,3 @@ fn Inquiry.name(self, id: NodeId) -> Text {
 
   @schedule.members[id].name
 }
-
-fn indented(text: Str) -> Text { text.lines().map(line => "  {line}\n").join("") }

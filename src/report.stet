@@ -1,34 +1,14 @@
 // Tells the story of a run: a table for each round, and then what came of it.
-import unicode
+import ./closing { ends_as_promised, late_crashes, verdict }
 import ./cluster { Snapshot }
-import ./knowledge { fits_in_a_set, is_common_knowledge }
-import ./no_sooner
-import ./node { Decision, Node, NodeId }
-import ./promises {
-  decide_best_heard, decide_together, has_word_of, is_alive, is_best_heard, is_sound,
-  is_within_limit, started_with, true_waste,
-}
+import ./node { Node, NodeId }
+import ./promises { is_sound, started_with }
 import ./schedule { Schedule }
+import ./wording { crashes, describe_decision, indented_table, names }
 
 const headings: List<Text> = [
   "node", "value", "knows crashed", "was told of", "waste", "deadline", "decision",
 ]
-
-// What the closing sentences rest on. It follows from the claims of `cluster.run`.
-pub spec fn ends_as_promised(schedule: Schedule, last: Int, nodes: [Node?]) -> Bool {
-  if not is_within_limit(schedule, last) { return true }
-  (any slot in nodes { slot is not none })
-    and decide_together(last, nodes)
-    and decide_best_heard(schedule, nodes)
-    and last == schedule.limit + 1 - true_waste(schedule, last)
-    and every slot in nodes {
-      if slot is some(node) and node.decision is some(decision) {
-        node.waste == true_waste(schedule, last)
-          and started_with(schedule, decision.owner, decision.value)
-          and is_common_knowledge(schedule, last, decision.value)
-      }
-    }
-}
 
 pub fn describe(schedule: Schedule, history: [Snapshot]) -> Text {
   proved require history.size >= 1
@@ -57,7 +37,7 @@ fn describe_round(schedule: Schedule, round: Int, nodes: [Node?]) -> Text {
   }
 
   var discovered = Set<NodeId>()
-  for node in survivors(nodes) { discovered.add_all(node.crashed) }
+  for node in nodes.filter_map(slot => slot) { discovered.add_all(node.crashed) }
   rounds = round.with_noun("round", "rounds")
   out += knowledge_table(schedule, nodes)
   out + "  Discovered by at least one survivor: {crashes(discovered.size)} in {rounds}.\n"
@@ -89,127 +69,5 @@ fn knowledge_table(schedule: Schedule, nodes: [Node?]) -> Text {
     ])
   }
 
-  unicode.format_table(rows, []).lines().map(line => "  {line}\n").join("")
+  indented_table(rows)
 }
-
-fn describe_decision(schedule: Schedule, decision: Decision) -> Text {
-  // A value may only be called a node's if that node started with it.
-  proved require started_with(schedule, decision.owner, decision.value)
-
-  "{schedule.members[decision.owner].name}'s {decision.value} in round {decision.round}"
-}
-
-fn late_crashes(schedule: Schedule, last_round: Int) -> Text {
-  var out = ""
-  for member in schedule.members {
-    if member.crash is some(crash) and crash.round > last_round {
-      out += "The run ends before {member.name}'s crash in round {crash.round}.\n"
-    }
-  }
-
-  out
-}
-
-fn verdict(schedule: Schedule, last_round: Int, nodes: [Node?]) -> Text {
-  proved require is_sound(schedule, last_round, nodes)
-  proved require ends_as_promised(schedule, last_round, nodes)
-
-  alive = survivors(nodes)
-  decisions = Set.of(alive.filter_map(node => node.decision)).keys()
-  if schedule.crashes_by(last_round) > schedule.limit {
-    return "{warning(schedule, last_round)}\n{outcome_past_limit(decisions)}\n"
-  }
-
-  [decision] = decisions else never
-  announce(schedule, decision, alive[0].waste)
-}
-
-fn announce(schedule: Schedule, decision: Decision, waste: Int) -> Text {
-  // These sentences may only be printed where they're true.
-  proved require is_within_limit(schedule, decision.round)
-  proved require started_with(schedule, decision.owner, decision.value)
-  proved require waste == true_waste(schedule, decision.round)
-  proved require decision.round == schedule.limit + 1 - waste
-  proved require is_common_knowledge(schedule, decision.round, decision.value)
-  proved require every survivor in 0..schedule.members.size {
-    if is_alive(schedule, survivor, decision.round) {
-      is_best_heard(schedule, survivor, decision.round, decision.value, decision.owner)
-    }
-  }
-
-  // A reader takes "now" for "only now", so that has to be true wherever nothing more is said.
-  claim if result.ends_with("without end.\n") and fits_in_a_set(schedule) {
-    every round in 0..decision.round { not is_common_knowledge(schedule, round, decision.value) }
-  }
-
-  proof no_sooner.nothing_is_common_before(schedule, decision.round)
-  sum = "limit {schedule.limit} + 1 - waste {waste}"
-  var out = "Every survivor decides {describe_decision(schedule, decision)} ({sum}).\n"
-  for id in passed_over(schedule, decision) { out += describe_unheard(schedule, decision, id) }
-  out += "It is now common knowledge that some node started with {decision.value}:\n"
-  out += "every survivor knows it, knows that every survivor knows it, and so on without end.\n"
-  if schedule.limit == schedule.members.size - 1 {
-    out += "The limit lets all but one node crash, so this may have been common knowledge sooner.\n"
-  }
-
-  out
-}
-
-// The nodes that a reader of the first table would expect to win the tie, ahead of the owner.
-fn passed_over(schedule: Schedule, decision: Decision) -> List<NodeId> {
-  proved require started_with(schedule, decision.owner, decision.value)
-  claim every id in result {
-    id < decision.owner and started_with(schedule, id, decision.value)
-  }
-
-  claim every id in 0..decision.owner {
-    if started_with(schedule, id, decision.value) { result.has(id) }
-  }
-
-  earlier = List.filled_by(decision.owner, id => id)
-  earlier.filter(id => schedule.members[id].value == decision.value)
-}
-
-fn describe_unheard(schedule: Schedule, decision: Decision, id: NodeId) -> Text {
-  // This may only be said where it's true.
-  proved require started_with(schedule, id, decision.value)
-  proved require every survivor in 0..schedule.members.size {
-    if is_alive(schedule, survivor, decision.round) {
-      not has_word_of(schedule, survivor, decision.round, id)
-    }
-  }
-
-  name = schedule.members[id].name
-  "{name} also started with {decision.value}, but word of that reached no survivor.\n"
-}
-
-fn warning(schedule: Schedule, last_round: Int) -> Text {
-  // A run that keeps to the limit may never be told that it broke it.
-  proved require not is_within_limit(schedule, last_round)
-
-  count = crashes(schedule.crashes_by(last_round))
-  "With {count}, the limit of {schedule.limit} is broken, and agreement isn't promised."
-}
-
-// This goes by values and rounds alone, so survivors that name different owners can still agree.
-fn outcome_past_limit(decisions: [Decision]) -> Text {
-  different = Set.of(decisions.map(decision => (decision.value, decision.round))).keys()
-  match different {
-    [] => "Nobody survives."
-    [(value, round)] => "The survivors happen to agree on {value} in round {round}."
-    [(value, _), ..] if decisions.all(other => other.value == value) =>
-      "The survivors decide {value}, but in different rounds."
-    else => "The survivors decide different values."
-  }
-}
-
-fn survivors(nodes: [Node?]) -> List<Node> { nodes.filter_map(slot => slot) }
-
-pub fn names(schedule: Schedule, ids: Set<NodeId>, if_empty: Str) -> Text {
-  proved require schedule.has_all(ids)
-
-  if ids.is_empty() { return if_empty }
-  ids.keys().sorted().map(id => schedule.members[id].name).join(", ")
-}
-
-fn crashes(count: Int) -> Text { count.with_noun("crash", "crashes") }
