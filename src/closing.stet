@@ -9,6 +9,9 @@ import ./promises {
 import ./schedule { Schedule }
 import ./wording { crashes, describe_decision }
 
+const sooner_caveat =
+  "The limit lets all but one node crash, so this may have been common knowledge sooner.\n"
+
 // What the closing sentences rest on. It follows from the claims of `cluster.run`.
 pub spec fn ends_as_promised(schedule: Schedule, last: Int, nodes: [Node?]) -> Bool {
   if not is_within_limit(schedule, last) { return true }
@@ -23,6 +26,15 @@ pub spec fn ends_as_promised(schedule: Schedule, last: Int, nodes: [Node?]) -> B
           and is_common_knowledge(schedule, last, decision.value)
       }
     }
+}
+
+// No survivor has word of a lower value, or of an earlier owner of this one.
+spec fn is_best_for_all(schedule: Schedule, decision: Decision) -> Bool {
+  every survivor in 0..schedule.members.size {
+    if is_alive(schedule, survivor, decision.round) {
+      is_best_heard(schedule, survivor, decision.round, decision.value, decision.owner)
+    }
+  }
 }
 
 pub fn late_crashes(schedule: Schedule, last_round: Int) -> Text {
@@ -57,28 +69,32 @@ fn announce(schedule: Schedule, decision: Decision, waste: Int) -> Text {
   proved require waste == true_waste(schedule, decision.round)
   proved require decision.round == schedule.limit + 1 - waste
   proved require is_common_knowledge(schedule, decision.round, decision.value)
-  proved require every survivor in 0..schedule.members.size {
-    if is_alive(schedule, survivor, decision.round) {
-      is_best_heard(schedule, survivor, decision.round, decision.value, decision.owner)
-    }
-  }
+  proved require is_best_for_all(schedule, decision)
 
-  // A reader takes "now" for "only now", so that has to be true wherever nothing more is said.
-  claim if result.ends_with("without end.\n") and fits_in_a_set(schedule) {
+  // A reader takes "now" for "only now", so that has to be true unless the last line says
+  // otherwise.
+  claim if not result.ends_with(sooner_caveat) and fits_in_a_set(schedule) {
     every round in 0..decision.round { not is_common_knowledge(schedule, round, decision.value) }
   }
 
   proof no_sooner.nothing_is_common_before(schedule, decision.round)
-  sum = "limit {schedule.limit} + 1 - waste {waste}"
-  var out = "Every survivor decides {describe_decision(schedule, decision)} ({sum}).\n"
-  for id in passed_over(schedule, decision) { out += describe_unheard(schedule, decision, id) }
-  out += "It is now common knowledge that some node started with {decision.value}:\n"
-  out += "every survivor knows it, knows that every survivor knows it, and so on without end.\n"
-  if schedule.limit == schedule.members.size - 1 {
-    out += "The limit lets all but one node crash, so this may have been common knowledge sooner.\n"
-  }
+  describe_agreement(schedule, decision, waste)
+    + describe_tie(schedule, decision)
+    + describe_knowledge(schedule, decision.value)
+}
 
-  out
+fn describe_agreement(schedule: Schedule, decision: Decision, waste: Int) -> Text {
+  proved require started_with(schedule, decision.owner, decision.value)
+
+  sum = "limit {schedule.limit} + 1 - waste {waste}"
+  "Every survivor decides {describe_decision(schedule, decision)} ({sum}).\n"
+}
+
+fn describe_tie(schedule: Schedule, decision: Decision) -> Text {
+  proved require started_with(schedule, decision.owner, decision.value)
+  proved require is_best_for_all(schedule, decision)
+
+  passed_over(schedule, decision).map(id => describe_unheard(schedule, decision, id)).join("")
 }
 
 // The nodes that a reader of the first table would expect to win the tie, ahead of the owner.
@@ -108,6 +124,14 @@ fn describe_unheard(schedule: Schedule, decision: Decision, id: NodeId) -> Text 
   name = schedule.members[id].name
   "{name} also started with {decision.value}, but word of that reached no survivor.\n"
 }
+
+fn describe_knowledge(schedule: Schedule, value: Int) -> Text {
+  now = "It is now common knowledge that some node started with {value}:\n"
+    + "every survivor knows it, knows that every survivor knows it, and so on without end.\n"
+  if leaves_one_survivor(schedule) { now + sooner_caveat } else { now }
+}
+
+fn leaves_one_survivor(schedule: Schedule) -> Bool { schedule.limit == schedule.members.size - 1 }
 
 fn warning(schedule: Schedule, last_round: Int) -> Text {
   // A run that keeps to the limit may never be told that it broke it.
