@@ -43,6 +43,23 @@ pub fn NodeSet.agrees_on(self, nodes: NodeSet, other: NodeSet) -> Bool {
   @intersection(nodes) == other.intersection(nodes)
 }
 
+// Every set that agrees with this one on the nodes, in the order of their bits.
+pub fn NodeSet.all_agreeing_on(self, nodes: NodeSet) -> List<NodeSet> {
+  claim every set: NodeSet { result.has(set) == set.agrees_on(nodes, self) }
+
+  var sets = List<NodeSet>()
+  for bits in 0..node_set_count {
+    invariant every set: NodeSet {
+      sets.has(set) == (set.bits < bits and set.agrees_on(nodes, self))
+    }
+
+    next = NodeSet { bits: u8(bits) }
+    if next.agrees_on(nodes, self) { sets.push(next) }
+  }
+
+  sets
+}
+
 pub proof fn same_members(a: NodeSet, b: NodeSet) {
   claim if every id in 0..5 { a.has(id) == b.has(id) } { a == b }
 }

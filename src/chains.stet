@@ -1,7 +1,7 @@
 // Finds a shortest chain of schedules from the real one to one where nobody started with a value.
 part proofs/chains
 
-import ./bit_sets { NodeSet, SmallId, max_nodes, node_set_count, nonempty_sets }
+import ./bit_sets { NodeSet, SmallId, max_nodes, nonempty_sets }
 import ./knowledge {
   Depth, has_depth, has_same_view, is_common_knowledge, is_known_to_depth, is_same_cluster, knows,
 }
@@ -10,9 +10,7 @@ import ./node { NodeId }
 import ./patterns { Pattern, Scope, SmallRound, crashes_match }
 import ./promises { is_alive, is_starting_value, is_within_limit }
 import ./schedule { Member, Schedule }
-import ./views {
-  Atlas, View, alike_worlds_fit, fitting_worlds_look_alike, view_of, views_are_unique,
-}
+import ./views { Atlas, View, alike_worlds_fit, fitting_worlds_look_alike, view_of }
 
 // The node can't tell the schedule before from this one.
 pub data Step { node: NodeId, schedule: Schedule }
@@ -90,13 +88,13 @@ pub fn shortest(real: Schedule, round: SmallRound, value: Int) -> List<Step>? {
     }
 
     prove is_level_above(atlas, facts[level + 1], facts[level])
-    choice = best_choice(atlas, world, facts[level])
-    schedule = schedule_of(atlas, choice.world, real, value)
-    step = Step { node: choice.node, schedule }
-    proof choice_is_a_step(atlas, world, choice, real, value, end_of(real, steps), step)
-    proof choice_is_a_step(atlas, world, choice, real, value, end_of(start, steps), step)
+    doubt = least_changed_doubt(atlas, world, facts[level])
+    schedule = schedule_of(atlas, doubt.world, real, value)
+    step = Step { node: doubt.node, schedule }
+    proof doubt_is_a_step(atlas, world, doubt, real, value, end_of(real, steps), step)
+    proof doubt_is_a_step(atlas, world, doubt, real, value, end_of(start, steps), step)
     steps.push(step)
-    world = choice.world
+    world = doubt.world
   }
 
   prove world.starters.is_empty()
@@ -155,64 +153,47 @@ pub fn so_far(real: Schedule, round: SmallRound) -> Schedule {
   trimmed
 }
 
-data Choice { node: SmallId, world: World, marks: Int }
+// A node, and a world that it can't rule out.
+data Doubt { node: SmallId, world: World }
 
-// Of the worlds that seem possible and where the fact is false, the one that's least changed.
-fn best_choice(atlas: Atlas, from: World, fact: Fact) -> Choice {
+// Of the doubts that show the fact not to be known, the first with the fewest marks.
+fn least_changed_doubt(atlas: Atlas, from: World, fact: Fact) -> Doubt {
   proved require 0 <= from.place < atlas.patterns.size, fact.size == atlas.patterns.size
   proved require any view, places in atlas.alike {
     places.has(from.place) and not is_known_in(view, places, fact, from.starters)
   }
 
-  claim result.is_open(atlas, from, fact)
+  claim result.arises_in(atlas, from) and result.falsifies(fact)
 
-  pattern = atlas.patterns[from.place]
-  var best: Choice? = none
-  for node in 0..max_nodes {
-    invariant if best is some(choice) { choice.is_open(atlas, from, fact) }
-    invariant best is not none or every view, places in atlas.alike {
-      if view.viewer < node and places.has(from.place) {
-        is_known_in(view, places, fact, from.starters)
-      }
+  views = atlas.views_at(from.place)
+  var doubts = List<Doubt>()
+  for at, view in views {
+    invariant if doubts.is_empty() {
+      every done in views[..at] { is_known_in(done, atlas.alike[done], fact, from.starters) }
     }
 
-    if not pattern.survives(node, atlas.scope.round) { continue }
-    view = view_of(pattern, node, atlas.scope.round)
-    prove every other: View {
-      if other.viewer == node and other.fits(pattern, atlas.scope.round) { other == view }
-    } by {
-      views_are_unique(other, view, pattern, atlas.scope.round)
-    }
-
-    spec had_best = best is not none
-    spec fewest = from.starters.intersection(view.origins())
-    places = atlas.alike[view]
-    for at, place in places {
-      invariant if best is some(choice) { choice.is_open(atlas, from, fact) }
-      invariant best is not none
-        or (not had_best and is_known_in(view, places[..at], fact, from.starters))
-
-      for bits in 0..node_set_count {
-        invariant if best is some(choice) { choice.is_open(atlas, from, fact) }
-        invariant best is not none
-          or (not had_best
-            and is_known_in(view, places[..at], fact, from.starters)
-            and (fewest.bits >= bits or fact[place].has(fewest)))
-
-        starters = NodeSet { bits: u8(bits) }
-        if fact[place].has(starters) or not starters.agrees_on(view.origins(), from.starters) {
-          continue
-        }
-
-        world = World { place, starters }
-        marks = count_marks(atlas, from, world)
-        if best is some(earlier) and earlier.marks <= marks { continue }
-        best = Choice { node, world, marks }
-      }
-    }
+    doubts += doubts_of(atlas, view, from, fact)
   }
 
-  best else never
+  prove not doubts.is_empty()
+  doubts.min_by(doubt => count_marks(atlas, from, doubt.world)) else never
+}
+
+// The viewer has a doubt for each world that it can't tell from this one, and where the fact is
+// false.
+fn doubts_of(atlas: Atlas, view: View, from: World, fact: Fact) -> List<Doubt> {
+  proved require 0 <= from.place < atlas.patterns.size, fact.size == atlas.patterns.size
+  proved require view.fits(atlas.patterns[from.place], atlas.scope.round)
+  claim every doubt in result { doubt.arises_in(atlas, from) and doubt.falsifies(fact) }
+  claim if result.is_empty() { is_known_in(view, atlas.alike[view], fact, from.starters) }
+
+  possible_starters = from.starters.all_agreeing_on(view.origins())
+  prove possible_starters.has(from.starters.intersection(view.origins()))
+  atlas.alike[view].flat_map(place => {
+    possible_starters
+      .filter(starters => not fact[place].has(starters))
+      .map(starters => Doubt { node: view.viewer, world: World { place, starters } })
+  })
 }
 
 // There's a mark for each start and each crash that differs.

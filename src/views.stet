@@ -50,6 +50,11 @@ spec fn View.is_heard(self, sender: SmallId, round: SmallRound) -> Bool {
 pub fn view_of(pattern: Pattern, viewer: SmallId, last: SmallRound) -> View {
   claim result.viewer == viewer
   claim if pattern.survives(viewer, last) { result.fits(pattern, last) }
+  claim every other: View {
+    if other.viewer == viewer and other.fits(pattern, last) { other == result }
+  } by {
+    views_are_unique(other, result, pattern, last)
+  }
 
   nobody = NodeSet {}
   var view = View {
@@ -155,17 +160,30 @@ pub fn Atlas.new(scope: Scope) -> Atlas {
       invariant is_filed(alike, pattern, place, scope.round, id)
 
       if pattern.survives(id, scope.round) {
-        view = view_of(pattern, id, scope.round)
-        prove every other: View {
-          if other.viewer == id and other.fits(pattern, scope.round) { other == view }
-        } by {
-          views_are_unique(other, view, pattern, scope.round)
-        }
-
-        alike.get_or_insert(view, []).push(place)
+        alike.get_or_insert(view_of(pattern, id, scope.round), []).push(place)
       }
     }
   }
 
   Atlas { scope, patterns, alike }
+}
+
+// The views of the survivors of the pattern at this place, in the nodes' order.
+pub fn Atlas.views_at(self, place: Int) -> List<View> {
+  proved require 0 <= place < @patterns.size
+  claim every view: View {
+    result.has(view) == view.fits(@patterns[place], @scope.round)
+  }
+
+  pattern = @patterns[place]
+  var views = List<View>()
+  for id in 0..max_nodes {
+    invariant every view: View {
+      views.has(view) == (view.viewer < id and view.fits(pattern, @scope.round))
+    }
+
+    if pattern.survives(id, @scope.round) { views.push(view_of(pattern, id, @scope.round)) }
+  }
+
+  views
 }

@@ -19,14 +19,13 @@ spec fn depicts(
     }
 }
 
-// The node can't tell the choice's world from the one before, and the fact is false there.
-spec fn Choice.is_open(self, atlas: Atlas, from: World, fact: Fact) -> Bool {
-  0 <= @world.place < fact.size
-    and not fact[@world.place].has(@world.starters)
-    and @is_unseen(atlas, from)
+// The fact is false in the doubt's world.
+spec fn Doubt.falsifies(self, fact: Fact) -> Bool {
+  0 <= @world.place < fact.size and not fact[@world.place].has(@world.starters)
 }
 
-spec fn Choice.is_unseen(self, atlas: Atlas, from: World) -> Bool {
+// The node survives in `from` and in the doubt's world, and can't tell them apart.
+spec fn Doubt.arises_in(self, atlas: Atlas, from: World) -> Bool {
   0 <= from.place < atlas.patterns.size
     and 0 <= @world.place < atlas.patterns.size
     and any view: View {
@@ -37,29 +36,29 @@ spec fn Choice.is_unseen(self, atlas: Atlas, from: World) -> Bool {
     }
 }
 
-proof fn choice_is_a_step(
+proof fn doubt_is_a_step(
   atlas: Atlas,
   from: World,
-  choice: Choice,
+  doubt: Doubt,
   real: Schedule,
   value: Int,
   before: Schedule,
   step: Step,
 ) {
-  require choice.is_unseen(atlas, from),
-    step.node == choice.node,
+  require doubt.arises_in(atlas, from),
+    step.node == doubt.node,
     keeps_to_limit(step.schedule, atlas.scope.round)
   require depicts(atlas, from, real, value, before),
-    depicts(atlas, choice.world, real, value, step.schedule)
+    depicts(atlas, doubt.world, real, value, step.schedule)
   claim step.follows(before, atlas.scope.round)
 
   p = atlas.patterns[from.place]
-  q = atlas.patterns[choice.world.place]
+  q = atlas.patterns[doubt.world.place]
   prove every view: View {
-    if view.viewer == choice.node
+    if view.viewer == doubt.node
         and view.fits(p, atlas.scope.round)
         and view.fits(q, atlas.scope.round)
-        and choice.world.starters.agrees_on(view.origins(), from.starters) {
+        and doubt.world.starters.agrees_on(view.origins(), from.starters) {
       step.follows(before, atlas.scope.round)
     }
   } by {

@@ -1,7 +1,7 @@
 // Why two worlds share a View just when its viewer can't tell them apart.
 part of views
 
-pub proof fn views_are_unique(a: View, b: View, pattern: Pattern, last: SmallRound) {
+proof fn views_are_unique(a: View, b: View, pattern: Pattern, last: SmallRound) {
   require a.viewer == b.viewer, a.fits(pattern, last), b.fits(pattern, last)
   claim a == b
 
