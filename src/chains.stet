@@ -5,7 +5,7 @@ import ./bit_sets { NodeSet, SmallId, max_nodes, nonempty_sets }
 import ./knowledge {
   Depth, has_depth, has_same_view, is_common_knowledge, is_known_to_depth, is_same_cluster, knows,
 }
-import ./levels { Fact, World, is_known_in, is_level_above }
+import ./levels { Fact, World, are_levels, is_known_in, is_level_above }
 import ./node { NodeId }
 import ./patterns { Pattern, Scope, SmallRound, crashes_match }
 import ./promises { is_alive, is_starting_value, is_within_limit }
@@ -63,94 +63,55 @@ pub fn shortest(real: Schedule, round: SmallRound, value: Int) -> List<Step>? {
   }
 
   atlas = Atlas(Scope.of(real, round))
-  pattern = atlas.scope.pattern_of(real)
-  proof crashes_match(atlas.scope, pattern, real)
-  place = atlas.patterns.find(pattern) else never
-  var world = World { place, starters: starters_of(real, value) }
-  prove world.stands_for(atlas, real, value)
-  facts = try levels.until_false(atlas, world)
-  spec start = so_far(real, round)
-  prove depicts(atlas, world, real, value, real), depicts(atlas, world, real, value, start)
-  prove nonempty_sets.has(world.starters)
+  first = world_of(atlas, real, value)
+  facts = try levels.until_false(atlas, first)
+  steps = descend(atlas, facts, first, real, value)
 
-  // Where one level is false, some survivor can't rule out a world where the level below is.
-  var steps = List<Step>()
+  // The depth is that of `real`, but the chain is printed from `so_far`. It leads on from both.
+  prove depicts(atlas, first, real, value, so_far(real, round))
+  prove nonempty_sets.has(first.starters)
+  proof chain_ends_knowledge(real, steps, round, value, 0)
+  prove not is_known_to_depth(real, round, value, Depth { levels: steps.size }.levels)
+  steps
+}
+
+// Where one level is false, some survivor can't rule out a world where the level below is. So there
+// is a step for each level, down to one where nobody started with the value.
+fn descend(atlas: Atlas, facts: [Fact], first: World, real: Schedule, value: Int) -> List<Step> {
+  proved require atlas.scope.covers(real), are_levels(atlas, facts)
+  proved require 0 <= first.place < atlas.patterns.size,
+    not facts[facts.size - 1][first.place].has(first.starters)
+  claim result.size == facts.size - 1
+  claim every start: Schedule {
+    if depicts(atlas, first, real, value, start) {
+      is_genuine(start, result, atlas.scope.round, value)
+    }
+  }
+
+  claim every step in result {
+    has_same_names(real, step.schedule) and step.node < real.members.size
+  }
+
+  var world = first, steps = List<Step>()
   for level in reverse 0..facts.size - 1 {
     invariant steps.size + level == facts.size - 1
     invariant 0 <= world.place < atlas.patterns.size,
       not facts[level][world.place].has(world.starters)
-    invariant are_linked(real, steps, round),
-      depicts(atlas, world, real, value, end_of(real, steps))
-    invariant are_linked(start, steps, round),
-      depicts(atlas, world, real, value, end_of(start, steps))
+    invariant connects(atlas, first, steps, world, real, value)
     invariant every step in steps {
       has_same_names(real, step.schedule) and step.node < real.members.size
     }
 
     prove is_level_above(atlas, facts[level + 1], facts[level])
     doubt = least_changed_doubt(atlas, world, facts[level])
-    schedule = schedule_of(atlas, doubt.world, real, value)
-    step = Step { node: doubt.node, schedule }
-    proof doubt_is_a_step(atlas, world, doubt, real, value, end_of(real, steps), step)
-    proof doubt_is_a_step(atlas, world, doubt, real, value, end_of(start, steps), step)
+    step = Step { node: doubt.node, schedule: schedule_of(atlas, doubt.world, real, value) }
+    proof doubt_extends_chain(atlas, first, steps, world, real, value, doubt, step)
     steps.push(step)
     world = doubt.world
   }
 
   prove world.starters.is_empty()
-  proof chain_ends_knowledge(real, steps, round, value, 0)
-  prove not is_known_to_depth(real, round, value, Depth { levels: steps.size }.levels)
   steps
-}
-
-// The live nodes that know, after the round, that some node started with the value.
-pub fn knowers(real: Schedule, round: SmallRound, value: Int) -> Set<NodeId> {
-  require real.members.size <= max_nodes
-  proved require is_within_limit(real, round)
-  claim every id in result { 0 <= id < real.members.size }
-  claim every id in 0..real.members.size { result.has(id) == knows(real, id, round, value) }
-
-  var ids = Set<NodeId>()
-  for id in 0..real.members.size {
-    if node_knows(real, id, round, value) { ids.add(id) }
-  }
-
-  ids
-}
-
-fn node_knows(real: Schedule, id: SmallId, round: SmallRound, value: Int) -> Bool {
-  require real.members.size <= max_nodes
-  proved require is_within_limit(real, round)
-  claim result == knows(real, id, round, value)
-
-  scope = Scope.of(real, round)
-  pattern = scope.pattern_of(real)
-  if not pattern.survives(id, round) { return false }
-  view = view_of(pattern, id, round)
-  if view.origins().intersection(starters_of(real, value)).is_empty() {
-    proof unseen_value_is_unknown(scope, view, pattern, real, value)
-    return false
-  }
-
-  proof seen_value_is_known(scope, view, pattern, real, value)
-  true
-}
-
-// The schedule as a chain would write it, without what makes no difference by the end of the round.
-pub fn so_far(real: Schedule, round: SmallRound) -> Schedule {
-  require real.members.size <= max_nodes
-  claim never panics
-  claim has_same_names(real, result),
-    if is_within_limit(real, round) { keeps_to_limit(result, round) }
-  claim every id, member in result.members { member.value == real.members[id].value }
-  claim Scope.of(real, round).matches(Scope.of(real, round).pattern_of(real), result)
-
-  scope = Scope.of(real, round)
-  pattern = scope.pattern_of(real)
-  trimmed = pattern.applied_to(real)
-  proof crashes_match(scope, pattern, real)
-  proof crashes_match(scope, pattern, trimmed)
-  trimmed
 }
 
 // A node, and a world that it can't rule out.
@@ -209,6 +170,16 @@ fn count_marks(atlas: Atlas, from: World, to: World) -> Int {
   marks
 }
 
+fn world_of(atlas: Atlas, real: Schedule, value: Int) -> World {
+  proved require atlas.scope.covers(real)
+  claim result.stands_for(atlas, real, value), depicts(atlas, result, real, value, real)
+
+  pattern = atlas.scope.pattern_of(real)
+  proof crashes_match(atlas.scope, pattern, real)
+  place = atlas.patterns.find(pattern) else never
+  World { place, starters: starters_of(real, value) }
+}
+
 fn starters_of(schedule: Schedule, value: Int) -> NodeSet {
   require schedule.members.size <= max_nodes
   claim every id in 0..max_nodes {
@@ -247,4 +218,54 @@ fn other_than(value: Int, real_value: Int) -> Int {
   claim result != value
 
   if real_value != value { real_value } else { value.checked_add(1) else (value - 1) }
+}
+
+// The schedule as a chain would write it, without what makes no difference by the end of the round.
+pub fn so_far(real: Schedule, round: SmallRound) -> Schedule {
+  require real.members.size <= max_nodes
+  claim never panics
+  claim has_same_names(real, result),
+    if is_within_limit(real, round) { keeps_to_limit(result, round) }
+  claim every id, member in result.members { member.value == real.members[id].value }
+  claim Scope.of(real, round).matches(Scope.of(real, round).pattern_of(real), result)
+
+  scope = Scope.of(real, round)
+  pattern = scope.pattern_of(real)
+  trimmed = pattern.applied_to(real)
+  proof crashes_match(scope, pattern, real)
+  proof crashes_match(scope, pattern, trimmed)
+  trimmed
+}
+
+// The live nodes that know, after the round, that some node started with the value.
+pub fn knowers(real: Schedule, round: SmallRound, value: Int) -> Set<NodeId> {
+  require real.members.size <= max_nodes
+  proved require is_within_limit(real, round)
+  claim every id in result { 0 <= id < real.members.size }
+  claim every id in 0..real.members.size { result.has(id) == knows(real, id, round, value) }
+
+  var ids = Set<NodeId>()
+  for id in 0..real.members.size {
+    if node_knows(real, id, round, value) { ids.add(id) }
+  }
+
+  ids
+}
+
+fn node_knows(real: Schedule, id: SmallId, round: SmallRound, value: Int) -> Bool {
+  require real.members.size <= max_nodes
+  proved require is_within_limit(real, round)
+  claim result == knows(real, id, round, value)
+
+  scope = Scope.of(real, round)
+  pattern = scope.pattern_of(real)
+  if not pattern.survives(id, round) { return false }
+  view = view_of(pattern, id, round)
+  if view.origins().intersection(starters_of(real, value)).is_empty() {
+    proof unseen_value_is_unknown(scope, view, pattern, real, value)
+    return false
+  }
+
+  proof seen_value_is_known(scope, view, pattern, real, value)
+  true
 }

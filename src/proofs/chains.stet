@@ -19,6 +19,23 @@ spec fn depicts(
     }
 }
 
+// The steps lead on from every schedule that depicts `first`, and end in one that depicts `last`.
+spec fn connects(
+  atlas: Atlas,
+  first: World,
+  steps: [Step],
+  last: World,
+  real: Schedule,
+  value: Int,
+) -> Bool {
+  every start: Schedule {
+    if depicts(atlas, first, real, value, start) {
+      are_linked(start, steps, atlas.scope.round)
+        and depicts(atlas, last, real, value, end_of(start, steps))
+    }
+  }
+}
+
 // The fact is false in the doubt's world.
 spec fn Doubt.falsifies(self, fact: Fact) -> Bool {
   0 <= @world.place < fact.size and not fact[@world.place].has(@world.starters)
@@ -34,6 +51,30 @@ spec fn Doubt.arises_in(self, atlas: Atlas, from: World) -> Bool {
         and view.fits(atlas.patterns[@world.place], atlas.scope.round)
         and @world.starters.agrees_on(view.origins(), from.starters)
     }
+}
+
+proof fn doubt_extends_chain(
+  atlas: Atlas,
+  first: World,
+  steps: [Step],
+  last: World,
+  real: Schedule,
+  value: Int,
+  doubt: Doubt,
+  step: Step,
+) {
+  require connects(atlas, first, steps, last, real, value), doubt.arises_in(atlas, last)
+  require step.node == doubt.node, keeps_to_limit(step.schedule, atlas.scope.round)
+  require depicts(atlas, doubt.world, real, value, step.schedule)
+  claim connects(atlas, first, steps + [step], doubt.world, real, value)
+
+  prove every start: Schedule {
+    if depicts(atlas, first, real, value, start) {
+      are_linked(start, steps + [step], atlas.scope.round)
+    }
+  } by {
+    doubt_is_a_step(atlas, last, doubt, real, value, end_of(start, steps), step)
+  }
 }
 
 proof fn doubt_is_a_step(
