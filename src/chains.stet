@@ -5,7 +5,7 @@ import ./bit_sets { NodeSet, SmallId, max_nodes, nonempty_sets }
 import ./knowledge {
   Depth, has_depth, has_same_view, is_common_knowledge, is_known_to_depth, is_same_cluster, knows,
 }
-import ./levels { Fact, World, are_levels, is_known_in, is_level_above }
+import ./levels { Fact, Sketch, are_levels, is_known_in, is_level_above }
 import ./node { NodeId }
 import ./patterns { Pattern, Scope, SmallRound, crashes_match }
 import ./promises { is_alive, is_starting_value, is_within_limit }
@@ -63,7 +63,7 @@ pub fn shortest(real: Schedule, round: SmallRound, value: Int) -> List<Step>? {
   }
 
   atlas = Atlas(Scope.of(real, round))
-  first = world_of(atlas, real, value)
+  first = sketch_of(atlas, real, value)
   facts = try levels.until_false(atlas, first)
   steps = descend(atlas, facts, first, real, value)
 
@@ -77,7 +77,7 @@ pub fn shortest(real: Schedule, round: SmallRound, value: Int) -> List<Step>? {
 
 // Where one level is false, some survivor can't rule out a world where the level below is. So there
 // is a step for each level, down to one where nobody started with the value.
-fn descend(atlas: Atlas, facts: [Fact], first: World, real: Schedule, value: Int) -> List<Step> {
+fn descend(atlas: Atlas, facts: [Fact], first: Sketch, real: Schedule, value: Int) -> List<Step> {
   proved require atlas.scope.covers(real), are_levels(atlas, facts)
   proved require 0 <= first.place < atlas.patterns.size,
     not facts[facts.size - 1][first.place].has(first.starters)
@@ -92,33 +92,33 @@ fn descend(atlas: Atlas, facts: [Fact], first: World, real: Schedule, value: Int
     has_same_names(real, step.schedule) and step.node < real.members.size
   }
 
-  var world = first, steps = List<Step>()
+  var sketch = first, steps = List<Step>()
   for level in reverse 0..facts.size - 1 {
     invariant steps.size + level == facts.size - 1
-    invariant 0 <= world.place < atlas.patterns.size,
-      not facts[level][world.place].has(world.starters)
-    invariant connects(atlas, first, steps, world, real, value)
+    invariant 0 <= sketch.place < atlas.patterns.size,
+      not facts[level][sketch.place].has(sketch.starters)
+    invariant connects(atlas, first, steps, sketch, real, value)
     invariant every step in steps {
       has_same_names(real, step.schedule) and step.node < real.members.size
     }
 
     prove is_level_above(atlas, facts[level + 1], facts[level])
-    doubt = least_changed_doubt(atlas, world, facts[level])
-    step = Step { node: doubt.node, schedule: schedule_of(atlas, doubt.world, real, value) }
-    proof doubt_extends_chain(atlas, first, steps, world, real, value, doubt, step)
+    doubt = least_changed_doubt(atlas, sketch, facts[level])
+    step = Step { node: doubt.node, schedule: schedule_of(atlas, doubt.sketch, real, value) }
+    proof doubt_extends_chain(atlas, first, steps, sketch, real, value, doubt, step)
     steps.push(step)
-    world = doubt.world
+    sketch = doubt.sketch
   }
 
-  prove world.starters.is_empty()
+  prove sketch.starters.is_empty()
   steps
 }
 
-// A node, and a world that it can't rule out.
-data Doubt { node: SmallId, world: World }
+// A node, and the sketch of a world that it can't rule out.
+data Doubt { node: SmallId, sketch: Sketch }
 
 // Of the doubts that show the fact not to be known, the first with the fewest marks.
-fn least_changed_doubt(atlas: Atlas, from: World, fact: Fact) -> Doubt {
+fn least_changed_doubt(atlas: Atlas, from: Sketch, fact: Fact) -> Doubt {
   proved require 0 <= from.place < atlas.patterns.size, fact.size == atlas.patterns.size
   proved require any view, places in atlas.alike {
     places.has(from.place) and not is_known_in(view, places, fact, from.starters)
@@ -137,12 +137,12 @@ fn least_changed_doubt(atlas: Atlas, from: World, fact: Fact) -> Doubt {
   }
 
   prove not doubts.is_empty()
-  doubts.min_by(doubt => count_marks(atlas, from, doubt.world)) else never
+  doubts.min_by(doubt => count_marks(atlas, from, doubt.sketch)) else never
 }
 
-// The viewer has a doubt for each world that it can't tell from this one, and where the fact is
+// The viewer has a doubt for each sketch that it can't tell from this one, and where the fact is
 // false.
-fn doubts_of(atlas: Atlas, view: View, from: World, fact: Fact) -> List<Doubt> {
+fn doubts_of(atlas: Atlas, view: View, from: Sketch, fact: Fact) -> List<Doubt> {
   proved require 0 <= from.place < atlas.patterns.size, fact.size == atlas.patterns.size
   proved require view.fits(atlas.patterns[from.place], atlas.scope.round)
   claim every doubt in result { doubt.arises_in(atlas, from) and doubt.falsifies(fact) }
@@ -153,12 +153,12 @@ fn doubts_of(atlas: Atlas, view: View, from: World, fact: Fact) -> List<Doubt> {
   atlas.alike[view].flat_map(place => {
     possible_starters
       .filter(starters => not fact[place].has(starters))
-      .map(starters => Doubt { node: view.viewer, world: World { place, starters } })
+      .map(starters => Doubt { node: view.viewer, sketch: Sketch { place, starters } })
   })
 }
 
 // There's a mark for each start and each crash that differs.
-fn count_marks(atlas: Atlas, from: World, to: World) -> Int {
+fn count_marks(atlas: Atlas, from: Sketch, to: Sketch) -> Int {
   proved require 0 <= from.place < atlas.patterns.size, 0 <= to.place < atlas.patterns.size
 
   var marks = 0
@@ -170,14 +170,14 @@ fn count_marks(atlas: Atlas, from: World, to: World) -> Int {
   marks
 }
 
-fn world_of(atlas: Atlas, real: Schedule, value: Int) -> World {
+fn sketch_of(atlas: Atlas, real: Schedule, value: Int) -> Sketch {
   proved require atlas.scope.covers(real)
   claim result.stands_for(atlas, real, value), depicts(atlas, result, real, value, real)
 
   pattern = atlas.scope.pattern_of(real)
   proof crashes_match(atlas.scope, pattern, real)
   place = atlas.patterns.find(pattern) else never
-  World { place, starters: starters_of(real, value) }
+  Sketch { place, starters: starters_of(real, value) }
 }
 
 fn starters_of(schedule: Schedule, value: Int) -> NodeSet {
@@ -194,9 +194,9 @@ fn starters_of(schedule: Schedule, value: Int) -> NodeSet {
   starters
 }
 
-fn schedule_of(atlas: Atlas, world: World, real: Schedule, value: Int) -> Schedule {
-  proved require 0 <= world.place < atlas.patterns.size, atlas.scope.covers(real)
-  claim depicts(atlas, world, real, value, result),
+fn schedule_of(atlas: Atlas, sketch: Sketch, real: Schedule, value: Int) -> Schedule {
+  proved require 0 <= sketch.place < atlas.patterns.size, atlas.scope.covers(real)
+  claim depicts(atlas, sketch, real, value, result),
     has_same_names(real, result),
     keeps_to_limit(result, atlas.scope.round)
 
@@ -204,11 +204,11 @@ fn schedule_of(atlas: Atlas, world: World, real: Schedule, value: Int) -> Schedu
     member = real.members[id]
     Member {
       ..member,
-      value: if world.starters.has(id) { value } else { other_than(value, member.value) },
+      value: if sketch.starters.has(id) { value } else { other_than(value, member.value) },
     }
   })
 
-  pattern = atlas.patterns[world.place]
+  pattern = atlas.patterns[sketch.place]
   schedule = pattern.applied_to(Schedule { ..real, members })
   proof crashes_match(atlas.scope, pattern, schedule)
   schedule

@@ -1,5 +1,5 @@
 // Applies "everyone knows" to the fact that some node started with a value, over and over, in all
-// the worlds of an atlas at once.
+// the sketches of an atlas at once.
 part proofs/levels
 
 import ./bit_sets { Family, NodeSet, every_set, max_nodes, nonempty_sets }
@@ -9,15 +9,15 @@ import ./promises { is_alive, is_within_limit }
 import ./schedule { Schedule }
 import ./views { Atlas, View, alike_worlds_fit, view_of }
 
-// A pattern, by its place in an atlas, and the nodes that start with the value. It doesn't matter
-// what the others start with.
-pub data World { place: Int, starters: NodeSet }
+// All that matters here of a world: its pattern, by its place in an atlas, and the nodes that start
+// with the value. Many worlds have the same sketch, since it leaves out what the others start with.
+pub data Sketch { place: Int, starters: NodeSet }
 
 // For each pattern of an atlas, the sets of starters with which something is true.
 pub type Fact = List<Family>
 
-// The schedule has the world's pattern, and at least its starters start with the value.
-pub spec fn World.stands_for(self, atlas: Atlas, schedule: Schedule, value: Int) -> Bool {
+// The schedule has the sketch's pattern, and at least its starters start with the value.
+pub spec fn Sketch.stands_for(self, atlas: Atlas, schedule: Schedule, value: Int) -> Bool {
   0 <= @place < atlas.patterns.size
     and atlas.scope.matches(atlas.patterns[@place], schedule)
     and schedule.limit == atlas.scope.limit
@@ -56,7 +56,7 @@ pub spec fn are_levels(atlas: Atlas, levels: [Fact]) -> Bool {
 
 // Level 0 is the fact itself, and each later level is that everyone knows the one before. They end
 // with the first that's false in the real world. There are none if it's common knowledge.
-pub fn until_false(atlas: Atlas, real: World) -> List<Fact>? {
+pub fn until_false(atlas: Atlas, real: Sketch) -> List<Fact>? {
   proved require 0 <= real.place < atlas.patterns.size
   claim if result is some(levels) {
     are_levels(atlas, levels) and not levels[levels.size - 1][real.place].has(real.starters)

@@ -2,7 +2,7 @@ import ./patterns { Scope }
 
 // The first level that's false when nobody crashes, and just the first `count` nodes are starters.
 fn first_false(size: Int, limit: Int, round: Int, count: Int) -> Int? {
-  real = World { place: 0, starters: NodeSet { bits: u8((1 << count) - 1) } }
+  real = Sketch { place: 0, starters: NodeSet { bits: u8((1 << count) - 1) } }
   until_false(Atlas(Scope { size, limit, round }), real).map(levels => levels.size - 1)
 }
 

@@ -2,29 +2,29 @@
 // node that started with it.
 part of chains
 
-// The schedule has the world's pattern, and the values that a chain gives to its nodes.
+// The schedule has the sketch's pattern, and the values that a chain gives to its nodes.
 spec fn depicts(
   atlas: Atlas,
-  world: World,
+  sketch: Sketch,
   real: Schedule,
   value: Int,
   schedule: Schedule,
 ) -> Bool {
-  0 <= world.place < atlas.patterns.size
+  0 <= sketch.place < atlas.patterns.size
     and is_same_cluster(real, schedule)
-    and atlas.scope.matches(atlas.patterns[world.place], schedule)
+    and atlas.scope.matches(atlas.patterns[sketch.place], schedule)
     and every id in 0..atlas.scope.size {
       schedule.members[id].value
-        == if world.starters.has(id) { value } else { other_than(value, real.members[id].value) }
+        == if sketch.starters.has(id) { value } else { other_than(value, real.members[id].value) }
     }
 }
 
 // The steps lead on from every schedule that depicts `first`, and end in one that depicts `last`.
 spec fn connects(
   atlas: Atlas,
-  first: World,
+  first: Sketch,
   steps: [Step],
-  last: World,
+  last: Sketch,
   real: Schedule,
   value: Int,
 ) -> Bool {
@@ -36,28 +36,28 @@ spec fn connects(
   }
 }
 
-// The fact is false in the doubt's world.
+// The fact is false in the doubt's sketch.
 spec fn Doubt.falsifies(self, fact: Fact) -> Bool {
-  0 <= @world.place < fact.size and not fact[@world.place].has(@world.starters)
+  0 <= @sketch.place < fact.size and not fact[@sketch.place].has(@sketch.starters)
 }
 
-// The node survives in `from` and in the doubt's world, and can't tell them apart.
-spec fn Doubt.arises_in(self, atlas: Atlas, from: World) -> Bool {
+// The node survives in `from` and in the doubt's sketch, and can't tell them apart.
+spec fn Doubt.arises_in(self, atlas: Atlas, from: Sketch) -> Bool {
   0 <= from.place < atlas.patterns.size
-    and 0 <= @world.place < atlas.patterns.size
+    and 0 <= @sketch.place < atlas.patterns.size
     and any view: View {
       view.viewer == @node
         and view.fits(atlas.patterns[from.place], atlas.scope.round)
-        and view.fits(atlas.patterns[@world.place], atlas.scope.round)
-        and @world.starters.agrees_on(view.origins(), from.starters)
+        and view.fits(atlas.patterns[@sketch.place], atlas.scope.round)
+        and @sketch.starters.agrees_on(view.origins(), from.starters)
     }
 }
 
 proof fn doubt_extends_chain(
   atlas: Atlas,
-  first: World,
+  first: Sketch,
   steps: [Step],
-  last: World,
+  last: Sketch,
   real: Schedule,
   value: Int,
   doubt: Doubt,
@@ -65,8 +65,8 @@ proof fn doubt_extends_chain(
 ) {
   require connects(atlas, first, steps, last, real, value), doubt.arises_in(atlas, last)
   require step.node == doubt.node, keeps_to_limit(step.schedule, atlas.scope.round)
-  require depicts(atlas, doubt.world, real, value, step.schedule)
-  claim connects(atlas, first, steps + [step], doubt.world, real, value)
+  require depicts(atlas, doubt.sketch, real, value, step.schedule)
+  claim connects(atlas, first, steps + [step], doubt.sketch, real, value)
 
   prove every start: Schedule {
     if depicts(atlas, first, real, value, start) {
@@ -79,7 +79,7 @@ proof fn doubt_extends_chain(
 
 proof fn doubt_is_a_step(
   atlas: Atlas,
-  from: World,
+  from: Sketch,
   doubt: Doubt,
   real: Schedule,
   value: Int,
@@ -90,16 +90,16 @@ proof fn doubt_is_a_step(
     step.node == doubt.node,
     keeps_to_limit(step.schedule, atlas.scope.round)
   require depicts(atlas, from, real, value, before),
-    depicts(atlas, doubt.world, real, value, step.schedule)
+    depicts(atlas, doubt.sketch, real, value, step.schedule)
   claim step.follows(before, atlas.scope.round)
 
   p = atlas.patterns[from.place]
-  q = atlas.patterns[doubt.world.place]
+  q = atlas.patterns[doubt.sketch.place]
   prove every view: View {
     if view.viewer == doubt.node
         and view.fits(p, atlas.scope.round)
         and view.fits(q, atlas.scope.round)
-        and doubt.world.starters.agrees_on(view.origins(), from.starters) {
+        and doubt.sketch.starters.agrees_on(view.origins(), from.starters) {
       step.follows(before, atlas.scope.round)
     }
   } by {

@@ -1,7 +1,7 @@
 // Why a level is true only where the fact is known to that depth, as src/knowledge.stet defines it.
 part of levels
 
-spec fn World.is_known_to_depth(self, atlas: Atlas, depth: Int) -> Bool {
+spec fn Sketch.is_known_to_depth(self, atlas: Atlas, depth: Int) -> Bool {
   every schedule: Schedule {
     every value: Int {
       if @stands_for(atlas, schedule, value) {
@@ -13,9 +13,9 @@ spec fn World.is_known_to_depth(self, atlas: Atlas, depth: Int) -> Bool {
 
 // Wherever the fact is true, it's known to that depth that some node started with the value.
 spec fn implies_depth(atlas: Atlas, fact: Fact, depth: Int) -> Bool {
-  every world: World {
-    if 0 <= world.place < fact.size and fact[world.place].has(world.starters) {
-      world.is_known_to_depth(atlas, depth)
+  every sketch: Sketch {
+    if 0 <= sketch.place < fact.size and fact[sketch.place].has(sketch.starters) {
+      sketch.is_known_to_depth(atlas, depth)
     }
   }
 }
@@ -30,14 +30,14 @@ proof fn next_level_is_sound(atlas: Atlas, known: Fact, fact: Fact, depth: Int) 
   claim implies_depth(atlas, known, depth + 1)
 
   round = atlas.scope.round
-  prove every world: World {
-    if 0 <= world.place < known.size and known[world.place].has(world.starters) {
-      world.is_known_to_depth(atlas, depth + 1)
+  prove every sketch: Sketch {
+    if 0 <= sketch.place < known.size and known[sketch.place].has(sketch.starters) {
+      sketch.is_known_to_depth(atlas, depth + 1)
     }
   } by {
     prove every schedule: Schedule {
       every value: Int {
-        if world.stands_for(atlas, schedule, value) {
+        if sketch.stands_for(atlas, schedule, value) {
           is_known_to_depth(schedule, round, value, depth + 1)
         }
       }
@@ -52,7 +52,7 @@ proof fn next_level_is_sound(atlas: Atlas, known: Fact, fact: Fact, depth: Int) 
             is_known_to_depth(other, round, value, depth)
           }
         } by {
-          possible_world_is_listed(atlas, known, fact, world, schedule, other, id, value)
+          possible_world_is_listed(atlas, known, fact, sketch, schedule, other, id, value)
         }
       }
     }
@@ -64,17 +64,17 @@ proof fn possible_world_is_listed(
   atlas: Atlas,
   known: Fact,
   fact: Fact,
-  world: World,
+  sketch: Sketch,
   schedule: Schedule,
   other: Schedule,
   id: Int,
   value: Int,
 ) {
-  require is_level_above(atlas, known, fact), world.stands_for(atlas, schedule, value)
-  require known[world.place].has(world.starters), atlas.scope.covers(other)
+  require is_level_above(atlas, known, fact), sketch.stands_for(atlas, schedule, value)
+  require known[sketch.place].has(sketch.starters), atlas.scope.covers(other)
   require is_alive(schedule, id, atlas.scope.round), is_alive(other, id, atlas.scope.round)
   require has_same_view(schedule, other, id, atlas.scope.round)
-  claim any next: World {
+  claim any next: Sketch {
     next.stands_for(atlas, other, value) and fact[next.place].has(next.starters)
   }
 
@@ -83,20 +83,20 @@ proof fn possible_world_is_listed(
   crashes_match(scope, pattern, other)
   prove atlas.patterns.has(pattern)
   place = atlas.patterns.find(pattern) else return
-  view = view_of(atlas.patterns[world.place], id, scope.round)
-  alike_worlds_fit(scope, view, atlas.patterns[world.place], schedule, pattern, other)
-  prove atlas.alike.get(view) is some(places) and places.has(world.place) and places.has(place)
-  prove is_known_in(view, atlas.alike[view], fact, world.starters)
-  next = World { place, starters: world.starters.intersection(view.origins()) }
+  view = view_of(atlas.patterns[sketch.place], id, scope.round)
+  alike_worlds_fit(scope, view, atlas.patterns[sketch.place], schedule, pattern, other)
+  prove atlas.alike.get(view) is some(places) and places.has(sketch.place) and places.has(place)
+  prove is_known_in(view, atlas.alike[view], fact, sketch.starters)
+  next = Sketch { place, starters: sketch.starters.intersection(view.origins()) }
   prove next.stands_for(atlas, other, value) and fact[next.place].has(next.starters)
 }
 
-proof fn lasting_level_is_common(atlas: Atlas, fact: Fact, world: World) {
+proof fn lasting_level_is_common(atlas: Atlas, fact: Fact, sketch: Sketch) {
   require is_level_above(atlas, fact, fact), implies_depth(atlas, fact, 0)
-  require 0 <= world.place < fact.size, fact[world.place].has(world.starters)
+  require 0 <= sketch.place < fact.size, fact[sketch.place].has(sketch.starters)
   claim every schedule: Schedule {
     every value: Int {
-      if world.stands_for(atlas, schedule, value) {
+      if sketch.stands_for(atlas, schedule, value) {
         is_common_knowledge(schedule, atlas.scope.round, value)
       }
     }
@@ -124,19 +124,19 @@ proof fn known_is_true(atlas: Atlas, fact: Fact, depth: Int) {
   require depth >= 0, implies_depth(atlas, fact, depth)
   claim implies_depth(atlas, fact, 0)
 
-  prove every world: World {
-    if 0 <= world.place < fact.size and fact[world.place].has(world.starters) {
-      world.is_known_to_depth(atlas, 0)
+  prove every sketch: Sketch {
+    if 0 <= sketch.place < fact.size and fact[sketch.place].has(sketch.starters) {
+      sketch.is_known_to_depth(atlas, 0)
     }
   } by {
     prove every schedule: Schedule {
       every value: Int {
-        if world.stands_for(atlas, schedule, value) {
+        if sketch.stands_for(atlas, schedule, value) {
           is_known_to_depth(schedule, atlas.scope.round, value, 0)
         }
       }
     } by {
-      crashes_match(atlas.scope, atlas.patterns[world.place], schedule)
+      crashes_match(atlas.scope, atlas.patterns[sketch.place], schedule)
       shallower_is_known(schedule, atlas.scope.round, value, depth)
     }
   }
