@@ -12,31 +12,31 @@ pub const node_set_count = 1 << max_nodes
 pub fn NodeSet.has(self, id: SmallId) -> Bool { ((@bits >> id) & 1) == 1 }
 
 pub fn NodeSet.is_empty(self) -> Bool {
-  claim result == every id in 0..5 { not @has(id) }
+  claim result == every id in 0..max_nodes { not @has(id) }
 
   @bits == 0
 }
 
 pub fn NodeSet.plus(self, id: SmallId) -> NodeSet {
-  claim every other in 0..5 { result.has(other) == (other == id or @has(other)) }
+  claim every other in 0..max_nodes { result.has(other) == (other == id or @has(other)) }
 
   NodeSet { bits: @bits | (u8(1) << id) }
 }
 
 pub fn NodeSet.union(self, other: NodeSet) -> NodeSet {
-  claim every id in 0..5 { result.has(id) == (@has(id) or other.has(id)) }
+  claim every id in 0..max_nodes { result.has(id) == (@has(id) or other.has(id)) }
 
   NodeSet { bits: @bits | other.bits }
 }
 
 pub fn NodeSet.intersection(self, other: NodeSet) -> NodeSet {
-  claim every id in 0..5 { result.has(id) == (@has(id) and other.has(id)) }
+  claim every id in 0..max_nodes { result.has(id) == (@has(id) and other.has(id)) }
 
   NodeSet { bits: @bits & other.bits }
 }
 
 pub fn NodeSet.agrees_on(self, nodes: NodeSet, other: NodeSet) -> Bool {
-  claim result == every id in 0..5 {
+  claim result == every id in 0..max_nodes {
     if nodes.has(id) { @has(id) == other.has(id) }
   }
 
@@ -61,7 +61,7 @@ pub fn NodeSet.all_agreeing_on(self, nodes: NodeSet) -> List<NodeSet> {
 }
 
 pub proof fn same_members(a: NodeSet, b: NodeSet) {
-  claim if every id in 0..5 { a.has(id) == b.has(id) } { a == b }
+  claim if every id in 0..max_nodes { a.has(id) == b.has(id) } { a == b }
 }
 
 // A set of NodeSets.
