@@ -147,8 +147,8 @@ decides", with a line for each node before the owner that started with the value
 The idea is from Dwork and Moses, *Knowledge and Common Knowledge in a Byzantine Environment: Crash
 Failures* (1990). Keeping the survivors' values apart costs one newly discovered crash in every
 round, so each crash beyond that is wasted. The rules are in src/node.stet, the network in
-src/cluster.stet, and the argument in src/theorem.stet. src/attained.stet shows why the decision is
-common knowledge, and src/no_sooner.stet why it couldn't have been earlier. The search for depths
+src/cluster.stet, and the argument in src/proofs/theorem.stet. src/proofs/attained.stet shows why the decision is
+common knowledge, and src/proofs/no_sooner.stet why it couldn't have been earlier. The search for depths
 and chains starts in src/chains.stet.
 
 ## What's proved, and what's tested
@@ -171,7 +171,7 @@ and chains starts in src/chains.stet.
   round follows from its earlier state and the messages that reached it. It never takes a live node
   for crashed.
 
-Common knowledge is defined in src/knowledge.stet, without the nodes' rules. A survivor knows a fact
+Common knowledge is defined in src/terms/knowledge.stet, without the nodes' rules. A survivor knows a fact
 if it holds under every schedule that the survivor couldn't tell from the real one, even if every
 message had carried all that its sender had seen. Those schedules have the same number of nodes and
 the same limit, and keep to it.

@@ -2,14 +2,14 @@
 part proofs/chains
 
 import ./bit_sets { NodeSet, SmallId, max_nodes, nonempty_sets }
-import ./knowledge {
-  Depth, has_depth, has_same_view, is_common_knowledge, is_known_to_depth, is_same_cluster, knows,
-}
 import ./levels { Fact, Sketch, are_levels, is_known_in, is_level_above }
 import ./node { NodeId }
 import ./patterns { Pattern, Scope, SmallRound, crashes_match }
-import ./promises { is_alive, is_starting_value, is_within_limit }
 import ./schedule { Member, Schedule }
+import ./terms/knowledge {
+  Depth, has_depth, has_same_view, is_common_knowledge, is_known_to_depth, is_same_cluster, knows,
+}
+import ./terms/promises { is_alive, is_starting_value, is_within_limit }
 import ./views { Atlas, View, alike_worlds_fit, fitting_worlds_look_alike, view_of }
 
 // The node can't tell the schedule before from this one.

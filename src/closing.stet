@@ -1,12 +1,12 @@
 // The sentences that close a report, and say what came of the run.
-import ./knowledge { fits_in_a_set, is_common_knowledge }
-import ./no_sooner
 import ./node { Decision, Node, NodeId }
-import ./promises {
+import ./proofs/no_sooner
+import ./schedule { Schedule }
+import ./terms/knowledge { fits_in_a_set, is_common_knowledge }
+import ./terms/promises {
   decide_best_heard, decide_together, has_word_of, is_alive, is_best_heard, is_sound,
   is_within_limit, started_with, true_waste,
 }
-import ./schedule { Schedule }
 import ./wording { crashes, describe_decision }
 
 const sooner_caveat =

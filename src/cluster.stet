@@ -1,15 +1,15 @@
 // The simulated network, which carries messages in lockstep rounds and crashes nodes on schedule.
-import ./attained
-import ./knowledge { is_common_knowledge, leaves_two }
-import ./no_sooner
 import ./node { Message, Node, NodeId }
-import ./owners
-import ./promises {
+import ./proofs/attained
+import ./proofs/no_sooner
+import ./proofs/owners
+import ./proofs/theorem
+import ./schedule { Schedule }
+import ./terms/knowledge { is_common_knowledge, leaves_two }
+import ./terms/promises {
   decide_best_heard, decide_together, follows_from_messages, gets_through, is_alive, is_next_round,
   is_sound, is_start, is_within_limit, nobody_has_decided, true_waste,
 }
-import ./schedule { Schedule }
-import ./theorem
 
 // Each node as it is at the end of a round, or none if it has crashed.
 pub type Snapshot = List<Node?>

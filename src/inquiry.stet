@@ -2,12 +2,12 @@
 import ./bit_sets { max_nodes }
 import ./chains { Step, has_same_names, is_genuine }
 import ./cluster
-import ./knowledge { has_depth, is_common_knowledge }
 import ./node { NodeId }
 import ./patterns { SmallRound }
-import ./promises { is_starting_value, is_within_limit }
+import ./proofs/theorem
 import ./schedule { Schedule }
-import ./theorem
+import ./terms/knowledge { has_depth, is_common_knowledge }
+import ./terms/promises { is_starting_value, is_within_limit }
 import ./wording { indented, indented_table, names }
 
 pub type Refusal = too_many_nodes(Int) | past_limit(Int) | no_such_round(Int)

@@ -3,10 +3,12 @@
 part proofs/levels
 
 import ./bit_sets { Family, NodeSet, every_set, max_nodes, nonempty_sets }
-import ./knowledge { Depth, has_same_view, is_common_knowledge, is_known_to_depth, seems_possible }
 import ./patterns { crashes_match }
-import ./promises { is_alive, is_within_limit }
 import ./schedule { Schedule }
+import ./terms/knowledge {
+  Depth, has_same_view, is_common_knowledge, is_known_to_depth, seems_possible,
+}
+import ./terms/promises { is_alive, is_within_limit }
 import ./views { Atlas, View, alike_worlds_fit, view_of }
 
 // All that matters here of a world: its pattern, by its place in an atlas, and the nodes that start

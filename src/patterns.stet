@@ -2,8 +2,8 @@
 // values, and listeners that don't outlive the round, so a small cluster's patterns can be listed.
 import ./bit_sets { NodeSet, SmallId, max_nodes, node_set_count }
 import ./node { NodeId }
-import ./promises { crashed_by, gets_through, is_alive, is_within_limit }
 import ./schedule { Crash, Member, Schedule }
+import ./terms/promises { crashed_by, gets_through, is_alive, is_within_limit }
 
 // The limit is less than the number of nodes, so a small cluster's run has ended by this round.
 pub type SmallRound = Int where 0 <= it <= max_nodes

@@ -2,8 +2,8 @@
 import ./closing { ends_as_promised, late_crashes, verdict }
 import ./cluster { Snapshot }
 import ./node { Node, NodeId }
-import ./promises { is_sound, started_with }
 import ./schedule { Schedule }
+import ./terms/promises { is_sound, started_with }
 import ./wording { crashes, describe_decision, indented_table, names }
 
 const headings: List<Text> = [

@@ -1,6 +1,6 @@
 // What's fixed before a run: who takes part, what they start with, and how they crash.
 import ./node { NodeId }
-import ./promises
+import ./terms/promises
 
 pub type Round = Int where it >= 1
 

@@ -3,10 +3,10 @@
 part proofs/views
 
 import ./bit_sets { NodeSet, SmallId, max_nodes, same_members }
-import ./knowledge { has_same_view }
 import ./patterns { Pattern, Scope, SmallRound }
-import ./promises { gets_through, is_alive }
 import ./schedule { Schedule }
+import ./terms/knowledge { has_same_view }
+import ./terms/promises { gets_through, is_alive }
 
 // A moment is a node at the end of a round. It's seen if a chain of messages leads from it to the
 // viewer.

@@ -1,8 +1,8 @@
 // The phrases and layouts that the report, its closing sentences and the inquiry have in common.
 import unicode
 import ./node { Decision, NodeId }
-import ./promises { started_with }
 import ./schedule { Schedule }
+import ./terms/promises { started_with }
 
 pub fn names(schedule: Schedule, ids: Set<NodeId>, if_empty: Str) -> Text {
   proved require schedule.has_all(ids)

@@ -1,4 +1,5 @@
-// Why a level is true only where the fact is known to that depth, as src/knowledge.stet defines it.
+// Why a level is true of a sketch only if the fact is known to that depth in each of its worlds, as
+// src/terms/knowledge.stet defines it.
 part of levels
 
 spec fn Sketch.is_known_to_depth(self, atlas: Atlas, depth: Int) -> Bool {

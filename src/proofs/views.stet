@@ -25,7 +25,8 @@ proof fn see_the_same(a: View, b: View, pattern: Pattern, last: SmallRound, roun
   same_members(a.seen[round], b.seen[round])
 }
 
-// The next two lemmas tie a View to the definition in src/knowledge.stet, one in each direction.
+// The next two lemmas tie a View to the definition in src/terms/knowledge.stet, one in each
+// direction.
 pub proof fn fitting_worlds_look_alike(
   scope: Scope,
   view: View,

@@ -1,7 +1,7 @@
-// Small changes to a world, from which src/no_sooner.stet builds its chain. None of this runs.
-import ./knowledge { fits_in_a_set, is_same_cluster }
-import ./promises { gets_through, is_alive, is_discovered }
-import ./schedule { Crash, Member, Schedule }
+// Small changes to a world, from which no_sooner.stet builds its chain. None of this runs.
+import ../schedule { Crash, Member, Schedule }
+import ../terms/knowledge { fits_in_a_set, is_same_cluster }
+import ../terms/promises { gets_through, is_alive, is_discovered }
 
 // Stands in for a node where none is meant.
 pub const nobody = -1

@@ -1,6 +1,6 @@
 // The terms in which `cluster.run` states its promises. None of this runs.
-import ./node { Node }
-import ./schedule { Schedule }
+import ../node { Node }
+import ../schedule { Schedule }
 
 // The node exists, and hasn't crashed by the end of the round.
 pub spec fn is_alive(schedule: Schedule, id: Int, round: Int) -> Bool {

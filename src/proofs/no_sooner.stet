@@ -5,17 +5,17 @@
 // a round can be changed, since that node might crash before it tells anyone. Such changes undo the
 // crashes of the last round, then those of the round before, and at last the starting values. What
 // is common knowledge stays so along that chain, which ends where nobody started with the value.
-import ./attained { lead_is_at_most_waste }
-import ./knowledge {
+import ../schedule { Schedule }
+import ../terms/knowledge {
   Depth, fits_in_a_set, has_same_view, is_common_knowledge, is_known_to_depth, is_same_cluster,
   leaves_two, seems_possible,
 }
-import ./promises {
+import ../terms/promises {
   crashed_by, discovered, gets_through, is_alive, is_discovered, is_within_limit, true_waste,
 }
-import ./schedule { Schedule }
+import ./attained { lead_is_at_most_waste }
 import ./theorem { no_more_crashes }
-import ./worlds { mended, nobody, postponed, restarted, silenced }
+import ./world_changes { mended, nobody, postponed, restarted, silenced }
 
 spec fn is_slow(world: Schedule, now: Int) -> Bool {
   leaves_two(world)

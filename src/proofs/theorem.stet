@@ -5,13 +5,13 @@
 // no crash. All survivors of a clean round heard the same senders, so from then on they have the
 // same value and owner, and they all know the peak. Within the limit, the deadline can't come while
 // the lead is still at its peak.
-import ./knowledge { is_same_cluster }
-import ./node { Node }
-import ./promises {
+import ../node { Node }
+import ../schedule { Schedule }
+import ../terms/knowledge { is_same_cluster }
+import ../terms/promises {
   crashed_by, decide_together, discovered, follows_from_messages, gets_through, is_alive,
   is_discovered, is_next_round, is_sound, is_start, is_within_limit, nobody_has_decided, true_waste,
 }
-import ./schedule { Schedule }
 
 pub proof fn stays_sound(schedule: Schedule, round: Int, before: [Node?], after: [Node?]) {
   require is_sound(schedule, round - 1, before), is_next_round(schedule, round, before, after)

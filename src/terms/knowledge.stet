@@ -2,8 +2,8 @@
 // depends on the nodes' rules: it's about all that a node could learn, whatever the messages held.
 //
 // A world is a schedule that the nodes might be living in.
+import ../schedule { Schedule }
 import ./promises { gets_through, is_alive, is_starting_value, is_within_limit }
-import ./schedule { Schedule }
 
 // Nothing has reached the node, even at second hand, that differs between the two worlds.
 pub spec fn has_same_view(world: Schedule, other: Schedule, id: Int, round: Int) -> Bool {

@@ -1,8 +1,8 @@
 // Why a node names the earliest owner that it has word of, although each message names just one.
 // What it has word of is what its senders had, so the best of their bests is the best of all.
-import ./node { Node }
-import ./promises { decide_best_heard, is_best_heard, is_next_round, is_sound }
-import ./schedule { Schedule }
+import ../node { Node }
+import ../schedule { Schedule }
+import ../terms/promises { decide_best_heard, is_best_heard, is_next_round, is_sound }
 
 pub spec fn hold_best_heard(schedule: Schedule, round: Int, nodes: [Node?]) -> Bool {
   every id in 0..nodes.size {

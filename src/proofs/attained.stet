@@ -5,15 +5,15 @@
 // deadline has also come in any world that seems possible to it. That world has had a clean round
 // too, so if one of its survivors has word of the value's owner, they all have. The same step then
 // leads on from that world, to any depth.
-import ./knowledge {
+import ../node { Node }
+import ../schedule { Schedule }
+import ../terms/knowledge {
   Depth, has_same_view, is_common_knowledge, is_known_to_depth, is_same_cluster, seems_possible,
 }
-import ./node { Node }
-import ./promises {
+import ../terms/promises {
   decide_best_heard, discovered, gets_through, has_word_of, is_alive, is_discovered, is_sound,
   is_within_limit, started_with, true_waste,
 }
-import ./schedule { Schedule }
 import ./theorem { discoveries_last, is_clean, only_crashes_are_discovered }
 
 spec fn all_have_word_of(world: Schedule, round: Int, source: Int) -> Bool {
