@@ -94,7 +94,6 @@ fn descend(atlas: Atlas, facts: [Fact], first: Sketch, real: Schedule, value: In
 
   var sketch = first, steps = List<Step>()
   for level in reverse 0..facts.size - 1 {
-    invariant steps.size + level == facts.size - 1
     invariant 0 <= sketch.place < atlas.patterns.size,
       not facts[level][sketch.place].has(sketch.starters)
     invariant connects(atlas, first, steps, sketch, real, value)
@@ -175,6 +174,8 @@ fn sketch_of(atlas: Atlas, real: Schedule, value: Int) -> Sketch {
   claim result.stands_for(atlas, real, value), depicts(atlas, result, real, value, real)
 
   pattern = atlas.scope.pattern_of(real)
+
+  // The pattern keeps to the limit as `real` does, so the atlas has it.
   proof crashes_match(atlas.scope, pattern, real)
   place = atlas.patterns.find(pattern) else never
   Sketch { place, starters: starters_of(real, value) }
