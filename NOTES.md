@@ -39,8 +39,7 @@ In what the command tells its user:
   may jump into the past, even below round 1, and the node then decides at once. The sentence after
   the warning goes by values and rounds alone, so survivors that name different owners of one value
   in one round still "happen to agree".
-- A crash that's scheduled after the run has ended never happens, doesn't count against the limit,
-  and is mentioned at the end.
+- A crash that's scheduled after the run has ended never happens, and is mentioned at the end.
 - A node that crashes in a round receives nothing and decides nothing in that round.
 - Two spellings are one name if they differ only in invisible characters, or in whether an accent is
   typed apart from its letter. Case counts, and so does the alphabet: Latin A isn't Greek Α. A name

@@ -1,17 +1,29 @@
 # Deciding in the Same Round
 
-A worked example of **common knowledge**: a fact that everyone knows, everyone knows that everyone
-knows, and so on without end. Some nodes have to decide one value *in the same round*, although up
-to a declared limit of them may crash, and a crashing node's last message reaches only some of the
-others. They can do so only once it's common knowledge that somebody started with that value. The
-surprise is that many crashes at once bring that moment *sooner*.
+This program gives a class a worked example of **common knowledge**: a fact that everyone knows,
+everyone knows that everyone knows, and so on without end.
 
-## Running it
+Some nodes each start with a value, and exchange messages in rounds. They have to decide one of
+those values *in the same round*, although up to a declared limit of them may crash, and a crashing
+node's last message reaches only some of the others. They can do so only once it's common knowledge
+that somebody started with that value. The surprise is that many crashes at once bring that moment
+*sooner*. You write a schedule of the crashes, and the program shows what each node knows in each
+round, and when it decides.
 
-    stet build
-    tmp/main examples/burst.txt
+## Writing a schedule
 
-With no file, it reads standard input. That example's schedule is:
+A schedule has three kinds of line:
+
+- `limit COUNT` tells the nodes how many of them may crash. There is just one such line, and COUNT
+  is from 0 to one less than the number of nodes.
+- `NAME starts with VALUE` adds a node. A name is one word, and a value is a whole number that fits
+  64 bits. The order of these lines is the order of the nodes.
+- `NAME crashes in round ROUND reaching LISTENERS` makes a node crash, which it can do only once.
+  Rounds count from 1. In that round its message gets only to the listeners, and after that it's
+  silent. LISTENERS is a list of names, such as `Ada, Bob`, or the word `nobody`.
+
+The lines may come in any order, and `#` starts a comment. This is the schedule in
+examples/burst.txt:
 
     limit 3
 
@@ -25,7 +37,28 @@ With no file, it reads standard input. That example's schedule is:
     Dee crashes in round 1 reaching Ada
     Eve crashes in round 1 reaching Bob
 
-After a table of the start, it prints:
+## Running it
+
+From the top of the project, build the program and give it a schedule. With no file, or with `-`, it
+reads standard input.
+
+    stet build
+    tmp/main examples/burst.txt
+
+In every round, each node sends everyone its value, whose value that is, and the crashes that it
+knows of. The report has a table for the start and for each round, with a row for each live node:
+
+| Column | Meaning |
+|-|-|
+| value | The lowest value that it has received. |
+| knows crashed | The nodes that it didn't hear from in this round. |
+| was told of | The crashes named in this round's messages, its own included. |
+| waste | The most that discovered crashes have outrun the rounds. In round r, that's the greatest of its earlier waste, (number it knows crashed) − r, and (number it was told of) − (r − 1). |
+| deadline | limit + 1 − waste. When that round ends, it decides its value. |
+| decision | That value, its *owner* and the round. The owner is the node that started with the value, even if it has since crashed. |
+
+After the table of the start, the example prints this. Its three crashes are all discovered in round
+1, so the survivors decide in round 2 and needn't wait for round 4.
 
     Round 1
       Cy crashes, reaching nobody.
@@ -46,10 +79,11 @@ After a table of the start, it prints:
     It is now common knowledge that some node started with 3:
     every survivor knows it, knows that every survivor knows it, and so on without end.
 
-If the limit is one less than the number of nodes, "now" needn't mean "only now", so a run that
-keeps to it ends with one more line:
+The idea is from Dwork and Moses, *Knowledge and Common Knowledge in a Byzantine Environment: Crash
+Failures* (1990). Keeping the survivors' values apart costs one newly discovered crash in every
+round, so each crash beyond that is wasted.
 
-    The limit lets all but one node crash, so this may have been common knowledge sooner.
+There are five schedules to try:
 
 | In examples/ | What it shows |
 |-|-|
@@ -59,18 +93,23 @@ keeps to it ends with one more line:
 | too-many.txt | One crash past the limit, and the survivors disagree. |
 | trio.txt | Everyone knows the value after one round, and that's still too soon. |
 
-Lines come in any order, and `#` starts a comment. A name is one word, a value is a whole number,
-and the limit is less than the number of nodes. The exit code is 0 for a run that was printed, 1 for
-a mistake in the schedule, 2 for a wrong option, an unreadable file or a question that's refused,
-and 3 if output was lost. If the reader of a pipe stops early, as `head` does, it ends quietly with
-141.
+### Other ways that a report can end
 
-If a refused line has invisible characters outside its comment, as pasted text can, the message
-names each of them, as in "(the line has an invisible character: U+200B)".
+If several nodes started with the value, the owner is the one whose `starts with` line is earliest,
+of those that the deciding node has word of, even at second hand. So if Ada and Bob both start with
+3, and Ada crashes in round 1 reaching nobody, the survivors decide Bob's 3. They can't know what
+Ada had. If the run keeps to the limit, the report explains that just after "Every survivor
+decides", with a line for each node before the owner that started with the value, in their order:
 
-There's no cap on a cluster's size, but the whole run is held in memory. With a crash in every
-round, 100 nodes take a fifth of a second, 300 take 5 to 10 seconds and 500 MB, and 400 take half a
-minute and over 1 GB.
+    Ada also started with 3, but word of that reached no survivor.
+
+If the limit is one less than the number of nodes, "now" needn't mean "only now", so a run that
+keeps to it ends with one more line:
+
+    The limit lets all but one node crash, so this may have been common knowledge sooner.
+
+If more nodes crash than the limit allows, the run is played anyway. It ends with a warning that
+agreement isn't promised, and says what became of the survivors.
 
 ## How deep the knowledge goes
 
@@ -118,111 +157,96 @@ schedules can be run as it's printed. Where the fact is common knowledge there's
 `--why` just says so. If the limit leaves one survivor, that can be before the decision.
 
 Both options refuse more than 5 nodes, and a run that breaks the limit. `--why` also refuses a round
-that isn't one of the run's, and the two can't be used together. The largest case is 5 nodes with a
-limit of 4, no crash and one shared value. It takes a second or two and 250 MB, and its depth in
-round 3 is 276.
+that isn't one of the run's, and the two can't be used together.
 
-## What each node does
+## Exit codes and sizes
 
-In every round it sends everyone its value, whose value that is, and the crashes that it knows of.
-Then it works out:
-
-| Column | Meaning |
+| Code | Meaning |
 |-|-|
-| value | The lowest value that it has received. |
-| knows crashed | The nodes that it didn't hear from in this round. |
-| was told of | The crashes named in this round's messages, its own included. |
-| waste | The most that discovered crashes have outrun the rounds. In round r, that's the greatest of its earlier waste, (number it knows crashed) − r, and (number it was told of) − (r − 1). |
-| deadline | limit + 1 − waste. When that round ends, it decides its value. |
-| decision | That value, its *owner* and the round. The owner is the node that started with the value, even if it has since crashed. |
+| 0 | The answer was printed, even if the run broke the limit. |
+| 1 | The schedule has a mistake. |
+| 2 | An option is wrong, the file can't be read, or `--depth` or `--why` was refused. |
+| 3 | Standard output was lost, as on a full disk. |
+| 141 | The reader of a pipe stopped early, as `head` does. There's no message. |
 
-If several nodes started with the value, the owner is the one whose `starts with` line is earliest,
-of those that the deciding node has word of, even at second hand. So if Ada and Bob both start with
-3, and Ada crashes in round 1 reaching nobody, the survivors decide Bob's 3. They can't know what
-Ada had. If the run keeps to the limit, the report explains that just after "Every survivor
-decides", with a line for each node before the owner that started with the value, in their order:
+If a refused line has invisible characters outside its comment, as pasted text can, the message
+names each of them, as in "(the line has an invisible character: U+200B)".
 
-    Ada also started with 3, but word of that reached no survivor.
+There's no cap on a cluster's size, but the whole run is held in memory. With a crash in every
+round, 100 nodes take a fifth of a second, 300 take 5 to 10 seconds and 500 MB, and 400 take half a
+minute and over 1 GB. The largest case for `--depth` and `--why` is 5 nodes with a limit of 4, no
+crash and one shared value. It takes a second or two and 250 MB, and its depth in round 3 is 276.
 
-The idea is from Dwork and Moses, *Knowledge and Common Knowledge in a Byzantine Environment: Crash
-Failures* (1990). Keeping the survivors' values apart costs one newly discovered crash in every
-round, so each crash beyond that is wasted. The rules are in src/node.stet, the network in
-src/cluster.stet, and the argument in src/proofs/theorem.stet. src/proofs/attained.stet shows why the decision is
-common knowledge, and src/proofs/no_sooner.stet why it couldn't have been earlier. The search for depths
-and chains starts in src/chains.stet.
+## What's proved
 
-## What's proved, and what's tested
+`stet prove` checks these for any number of nodes, any values and any schedule. They're about what
+the program works out. Reading the schedule's text and printing the answers are only tested.
 
-**Proved** of the simulated run, for any number of nodes, any values and any schedule (the claims on
-`run` in src/cluster.stet):
-- The run ends as soon as no live node is undecided, so a later crash can't count against the limit.
-- If no more nodes have crashed than the limit when the run ends, there are survivors, and they all
-  decide the same value, with the same owner, in the same round. Nobody decides before it.
-- That round is exactly limit + 1 − waste, where the waste is worked out from the schedule itself.
-  Each survivor ends with that same waste, so its last deadline is the round in which it decides.
-- In that round, it's common knowledge that some node started with the decided value.
-- In no earlier round is that common knowledge of any value, as long as the limit leaves two
-  survivors (and there are fewer than 2³² nodes). If it leaves just one, it can come sooner.
-- However many crash, every survivor has decided by round limit + 1, and the node that a decision
-  names really started with its value.
-- A node decides the lowest starting value that it has word of, even at second hand. The owner is
-  the earliest node that it has heard started with that value. So the nodes' order only breaks ties.
-- A node begins with just its own value, its place in the order and the limit. Its state after a
-  round follows from its earlier state and the messages that reached it. It never takes a live node
-  for crashed.
+If no more nodes have crashed than the limit when the run ends:
 
-Common knowledge is defined in src/terms/knowledge.stet, without the nodes' rules. A survivor knows a fact
-if it holds under every schedule that the survivor couldn't tell from the real one, even if every
-message had carried all that its sender had seen. Those schedules have the same number of nodes and
-the same limit, and keep to it.
+- **The survivors decide together.** There are survivors, and they all decide the same value, with
+  the same owner, in the same round. Nobody decides before it.
+- **That round is exactly limit + 1 − waste,** where the waste is worked out from the schedule
+  itself. Each survivor ends with that same waste, so that round is its last deadline.
+- **It's then common knowledge** that some node started with the decided value. In no earlier round
+  is that common knowledge of any value, as long as the limit leaves two survivors and there are
+  fewer than 2³² nodes.
 
-**Proved** of the command (reading the text and printing the answers are only tested, as listed below):
-- No input makes it panic, though a large one can run it out of memory.
-- Its own code writes standard output by one library function, and it exits with 3 whenever that
-  fails. The library that reads the options is never asked to print the help itself.
-- The numbers that go into "Every survivor decides" are right: the round is limit + 1 − waste, and
-  it's then common knowledge that some node started with the value.
-- If the closing sentences stop at "without end.", that wasn't common knowledge in any earlier round
-  (given fewer than 2³² nodes).
-- Each decision that goes into the report has an owner that started with its value.
-- A node goes into an "also started with" line only if it started with the decided value, and no
-  chain of messages led from it to any survivor. The nodes that are found for those lines are just
-  the ones before the owner that started with that value.
-- It never warns of a broken limit when the run has kept to it.
-- Once the lines have been read, putting them together into a schedule loses and changes nothing.
-  The limit, names and values stay as they were read. Each crash goes to the node that it names,
-  with its round and listeners, and no other node crashes.
+However many crash:
 
-**Proved** of `--depth` and `--why`, by the same definition of knowledge (the claims in
-src/inquiry.stet, and on `knowers` and `so_far` in src/chains.stet):
-- They're about the value that the run decides. A schedule is refused just when it has more than 5
-  nodes or its run breaks the limit, and a round just when it isn't one of the run's.
-- Every chain is genuine. Each schedule keeps to the limit, each named node is alive in both of its
-  schedules and can't tell them apart, and nobody starts with the value in the last. The first has
-  the real values, and the same nodes alive and hearing each other as in the real run so far.
-- Each depth is the true one: the fact is known to that depth, and not to the next. The chain has
-  exactly one step more. There's no chain, and the depth is "without end", just when the fact is
-  common knowledge.
-- The nodes that are found for "known by" are just the live ones that know the fact.
+- **Every survivor has decided by round limit + 1.** The run ends as soon as they all have, so a
+  later crash can't count against the limit.
+- **A decided value is a starting value.** It's the lowest that the deciding node has word of, and
+  its owner is the earliest node that started with it, of those that the deciding node has word of.
+- **A node reasons only from the messages that reached it.** It begins with just its own value, its
+  place in the order and the limit, and it never takes a live node for crashed.
 
-**Only tested:**
-- How `--depth` and `--why` print their answers, with marks such as `# changed`. Also which values a
-  chain uses, which listeners it leaves out, and that each step has the fewest marks and then the
-  earliest node. Random runs are compared with a plain model that lists every possible schedule, for
-  up to 4 nodes with any limit, and 5 nodes with a limit up to 1.
-- That the search ends, and within 10 seconds. A script times the largest case.
-- Reading the text: that each line is read as it's written, that the nodes' order is that of their
-  `starts with` lines, which spellings count as one name, and that a good schedule is accepted.
-  Random schedules are written in many layouts and spellings and read back, and each kind of mistake
-  is checked for its message. So is the naming of invisible characters, with random ones put into
-  refused lines.
-- Printing the report: that the tables and the closing lines show what the nodes really hold and
-  decide, with the right names, and that a run past the limit always gets its warning and the right
-  sentence after it. Whole reports are compared with a plain model's on random schedules, within the
-  limit and past it, with names that are long or not ASCII. Each example's output is beside it in
-  examples/, and is checked in full.
-- The other exit codes, and that a full disk really makes the writing fail. A script tries that with
-  a report, `--depth`, `--why` and the help.
+Knowledge is defined without the nodes' rules. A survivor knows a fact if it holds under every
+schedule that the survivor couldn't tell from the real one, even if every message had carried all
+that its sender had seen. Those schedules have the same number of nodes and the same limit, and keep
+to it. By that definition, these are proved of `--depth` and `--why`:
+
+- **Each depth is the true one** for the value that the run decides, and the chain has exactly one
+  step more. There's no chain, and no end to the depth, just when the fact is common knowledge. The
+  nodes that are found for "known by" are just the live ones that know it.
+- **Every chain is genuine.** It starts from the real values, with the same nodes alive and hearing
+  each other as in the real run so far. Each schedule keeps to the limit, each named node is alive
+  in both of its schedules and can't tell them apart, and nobody starts with the value in the last.
+- A schedule is refused just when it has more than 5 nodes or its run breaks the limit, and a round
+  just when it isn't one of the run's.
+
+These are proved of the command:
+
+- No input makes it panic, though a large one can run it out of memory. It exits with 3 whenever
+  writing its standard output fails.
+- Once the lines have been read, putting them together into a schedule loses, changes and adds
+  nothing.
+- Each decision that goes into the report has an owner that started with its value, and the numbers
+  that go into "Every survivor decides" are right.
+- The nodes that are found for "also started with" are just those before the owner that started with
+  its value, and no word of them reached a survivor.
+- A run that keeps to the limit is never warned that it broke it. If the decided value was common
+  knowledge before the decision, the closing sentences end by saying that it may have been, given
+  fewer than 2³² nodes.
+
+The main claims are on `run` in src/cluster.stet, and in src/inquiry.stet. Their words are defined
+in src/terms/, and AGENTS.md has a map of the other files.
+
+## What's only tested
+
+`stet test --scripts` checks the rest:
+
+- **Reading a schedule** is tested by writing random ones in many layouts and spellings, and reading
+  them back. Each kind of mistake is checked for its message. So is the naming of invisible
+  characters, with random ones put into refused lines.
+- **The printed report** is compared with a plain model's on random schedules, within the limit and
+  past it. That covers its tables, names and wording, and that a run past the limit always gets its
+  warning. Each example's output is beside it in examples/, and is checked in full.
+- **What `--depth` and `--why` print** is compared with a plain model that lists every possible
+  schedule, for up to 4 nodes with any limit, and 5 nodes with a limit up to 1. That covers marks
+  such as `# changed`, and the rules in NOTES.md for choosing and writing a chain's steps.
+- **That their search ends,** and within 10 seconds, is tested by timing the largest case.
+- **The other exit codes** are tested, and so is that a full disk really makes the writing fail.
 
 As a check on the definition of common knowledge, a test also works it out in its own way. It lists
 every schedule with values 0 and 1 for eight small clusters, up to 4 nodes with a limit of 2 and 5
