@@ -94,7 +94,9 @@ fn describe_tie(schedule: Schedule, decision: Decision) -> Text {
   proved require started_with(schedule, decision.owner, decision.value)
   proved require is_best_for_all(schedule, decision)
 
-  passed_over(schedule, decision).map(id => describe_unheard(schedule, decision, id)).join("")
+  var out = ""
+  for id in passed_over(schedule, decision) { out += describe_unheard(schedule, decision, id) }
+  out
 }
 
 // The nodes that a reader of the first table would expect to win the tie, ahead of the owner.

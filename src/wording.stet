@@ -20,6 +20,10 @@ pub fn describe_decision(schedule: Schedule, decision: Decision) -> Text {
 
 pub fn crashes(count: Int) -> Text { count.with_noun("crash", "crashes") }
 
-pub fn indented(text: Str) -> Text { text.lines().map(line => "  {line}\n").join("") }
+pub fn indented(text: Str) -> Text {
+  var out = ""
+  for line in text.lines() { out += "  {line}\n" }
+  out
+}
 
 pub fn indented_table(rows: [List<Text>]) -> Text { indented(unicode.format_table(rows, [])) }
